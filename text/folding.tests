@@ -1,0 +1,17 @@
+test "width, case and emoji forms are folded" {
+  expect fold("有ＸＬ吗？") == "有xl吗?".char_list()
+  expect fold("Ⓜ️码３９㎏") == "m码39kg".char_list()
+  expect fold("1️⃣2️⃣号") == "12号".char_list()
+}
+
+test "spaces and invisible characters are dropped" {
+  expect fold(" 多 少\u{3000}钱\u{200b}\n") == "多少钱".char_list()
+  expect fold("120 斤") == "120斤".char_list()
+}
+
+test "a space that parts two numbers or words is kept" {
+  expect fold("160   120") == "160 120".char_list()
+  expect fold("2 XL") == "2 xl".char_list()
+}
+
+test "raised and circled numbers don't become digits" { expect fold("10²①") == "10²①".char_list() }
