@@ -18,6 +18,8 @@ pub fn Phrases.of(texts: [Text]) -> Phrases? {
 
 // Returns the size of the longest phrase that the text starts with, or 0 if it starts with none.
 pub fn Phrases.longest_prefix(self, text: [Char]) -> Size {
+  claim result <= text.size
+
   first = text.first() else return 0
   phrases = @by_first_char.get(first) else return 0
   var longest: Size = 0
