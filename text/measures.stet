@@ -1,0 +1,74 @@
+// Finds the sizes and numbers in a question. Questions only merge if these are the same.
+//
+// Finding too much only splits a count, while finding too little could merge a question about one
+// size into another. So whatever is in doubt is kept, including every word that's spelled in
+// letters, since in Chinese chat those are mostly sizes, units and models.
+
+import ./folding { is_alphabetic, is_numeral, is_wording, run_together }
+import ./phrases { Phrases }
+
+// These tell sizes apart wherever they stand, as in 大码, 均码 and 加长.
+const size_chars = Set.of("大中小均长長短宽寬窄高厚薄深双雙".char_list())
+
+const size_words = known(
+  "加大 加加 加肥 特大 特特 特小 特长 超大 超超 超小 超长 加长 最大 最小 迷你 标准 单人 "
+    + "欧码 美码 英码 日码 国码 体重 胸围 腰围 臀围 头围 肩宽 衣长 袖长 裤长 裙长 脚长 直径 容量"
+)
+
+// These count after a number, a size or each other, as in 120公斤 and 大杯. 码 isn't one,
+// since it only means "size", and 39码 is the same as 39.
+const unit_chars = Set.of(
+  [
+    "公市毫厘分英平立方米寸吋尺斤克吨磅盎司升度瓦安伏匹核号號段代款版档层人",
+    "个個件只支条條对套包袋盒箱瓶罐桶杯碗份片粒颗张卷提抽岁歲年月周天日时点點秒期",
+    "元块塊毛角折倍成多来几以之上下内到至%‰°+",
+  ].join("").char_list()
+)
+
+// These count straight before a number, as in 1.5, 1/2, -5 and $20.
+const sign_chars = Set.of(".。·-−–—+~〜/\u{2044}:*×<>≤≥$¥€£负".char_list())
+
+// The first character of each of these looks like a number, a size or a unit, but isn't one.
+const everyday_words =
+  known("一下 一样 一起 一直 一般 一定 一共 一些 大家 大概 大约 小姐 小黄车 多少 多久")
+
+// Returns the numbers, units and sizes in folded text, in order and as they were written.
+pub fn measures_in(text: [Char], shop_size_words: Phrases) -> List<Char> {
+  var measures = List<Char>(), size_word_end = 0, measure_end = 0, may_be_unit = false
+  for at, c in text {
+    rest = text[at..]
+    size_word = max(size_words.longest_prefix(rest), shop_size_words.longest_prefix(rest))
+    size_word_end = max(size_word_end, at + size_word)
+    if c.is_digit() or at < size_word_end or is_measure_at(text, at, may_be_unit) {
+      if at > measure_end and needs_gap(measures, c) { measures.push(' ') }
+      measures.push(c)
+      measure_end = at + 1
+      may_be_unit = true
+    } else if is_wording(c) {
+      may_be_unit = false  // Punctuation doesn't part a unit from its number, as in 120(公斤).
+    }
+  }
+
+  measures
+}
+
+fn is_measure_at(text: [Char], at: Int, may_be_unit: Bool) -> Bool {
+  require 0 <= at < text.size
+
+  c = text[at]
+  if is_numeral(c) and at > 0 and is_numeral(text[at - 1]) { return true }  // As in 十一下单.
+  if everyday_words.longest_prefix(text[at..]) > 0 { return false }
+  if is_numeral(c) or is_alphabetic(c) or size_chars.has(c) { return true }
+  if may_be_unit and unit_chars.has(c) { return true }
+  sign_chars.has(c) and text.get(at + 1) is some(next) and is_numeral(next)
+}
+
+// Whether a character would change the number before it, if the text between them were left out.
+fn needs_gap(measures: [Char], c: Char) -> Bool {
+  last = measures.last() else return false
+  run_together(last, c) or (is_numeral(last) and sign_chars.has(c))
+}
+
+fn known(words: Str) -> Phrases {
+  Phrases.of(words.words().map(word => "{word}")) else panic("a word isn't blank")
+}

@@ -1,0 +1,54 @@
+fn measures(text: Str) -> Text {
+  shop_size_words = known("家庭装 旅行装")
+  measures_in(folding.fold(text), shop_size_words).map(c => "{c}").join("")
+}
+
+test "numbers are found with their units and labels" {
+  expect measures("身高160，体重 120 斤穿什么") == "高160体重120斤"
+  expect measures("一米六五能穿XL吗") == "一米六五 xl"
+  expect measures("1.5米的床，200*230行吗") == "1.5米200*230"
+  expect measures("有家庭装吗") == "家庭装"
+}
+
+test "everyday words aren't taken for numbers or sizes" {
+  expect measures("小姐姐看一下，大概多久发货，和图片一样吗") == ""
+  expect measures("3号多少钱") == "3号"
+  expect measures("双十一下单有优惠吗") == "双十一下"
+}
+
+test "the same size is found however it's typed" {
+  (a, b) = each(
+    ("有XL码吗", "ｘｌ有吗"),
+    ("39码有吗", "有３９的吗"),
+    ("120公斤", "120（公斤）"),
+    ("160 120斤", "160，120 斤"),
+    ("身高160体重120", "身高160, 体重120."),
+  )
+
+  expect measures(a) == measures(b)
+}
+
+test "no two of these sizes are the same" {
+  sizes = [
+    "没 S M L XL XXL XXXL 2XL 3XL 🅼 🅻 75B 75C pro max",
+    "大码 中码 小码 均码 加大码 加加大码 特大码 超大码 大杯 大瓶 长款 短款 中长款 单人 双人",
+    "37 37.5 375 37码半 38 欧码38 美码38 身高160 体重160 胸围90 腰围90 家庭装 旅行装",
+    "15 1.5 1,5 1-5 1/5 1:5 1,-5 -15 .15 15% $15 ¥15 102 10² ① ② ½ ¼ 🔟 Ⅲ Ⅳ ٧",
+    "120斤 120公斤 120多斤 120多公斤 120斤以上 120斤以下 120kg 120cm 500克 500千克 500毫升 500升",
+    "3岁 3个月 3个 3号 3件 3段 一件 两件 三件 十件 十一件 二十件 半斤 一斤 一斤半 一米六 一米七 贰号 叁号",
+  ].join(" ")
+    .words()
+    .map(size => measures("请问{size}有吗"))
+
+  for at, size in sizes { expect not sizes[..at].has(size) }
+}
+
+test "different numbers are told apart in any sentence" (
+  a: u32,
+  b: u32,
+  before: Text,
+  after: Text,
+) {
+  if a == b { return }
+  expect measures("{before}{a}{after}") != measures("{before}{b}{after}")
+}
