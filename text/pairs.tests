@@ -1,0 +1,26 @@
+fn likeness(a: Str, b: Str) -> Int {
+  fillers = Phrases.of(["主播", "请问", "啊", "呢"]) else panic("none is blank")
+  Pairs.of(folding.fold(a), fillers).likeness(Pairs.of(folding.fold(b), fillers))
+}
+
+test "likeness is the share of pairs that both have" {
+  expect likeness("什么时候发货", "啥时候发货") == 66
+  expect likeness("什么时候发货", "什么时候补货") == 60
+  expect likeness("包邮吗", "多少钱") == 0
+  expect likeness("上海", "海上") == 0
+}
+
+test "spaces, punctuation, emoji and fillers make no difference" {
+  expect likeness("多少钱", each("多 少 钱", "多少钱？！😍", "请问主播，多少钱啊")) == 100
+}
+
+test "a pair that's repeated counts once" { expect likeness("多少钱", "多少钱多少钱多少钱") == 80 }
+
+test "a wording of one character, or only of fillers, is like itself and no other" {
+  expect likeness("贵?", "贵啊") == 100 and likeness("贵?", "有?") == 0
+  expect likeness("主播呢", "主播呢?") == 100 and likeness("主播呢", "请问呢") == 0
+}
+
+test "likeness is the same both ways, and from 0 to 100" (a: Text, b: Text) {
+  expect likeness(a, b) == likeness(b, a) and 0 <= likeness(a, b) <= 100
+}
