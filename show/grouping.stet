@@ -1,0 +1,113 @@
+// Gathers similar questions into groups, and chooses which group the host should hear from next.
+
+import /text/pairs { Pairs }
+
+pub type Percent = Int where 1 <= it <= 100
+
+// digest.Settings says what each of these means.
+pub data Rules {
+  min_likeness: Percent,
+  viewer_worth: Duration,
+  patience: Duration,
+  cooldown: Duration,
+}
+
+// What two questions must have exactly in common, before their wording is compared.
+pub data Topic { product: Text?, measures: List<Char> }
+
+pub data Question { viewer: Text, text: Text, topic: Topic, pairs: Pairs }
+
+// Every member is compared with the first question, which is also the one that's shown. So a chain
+// of small changes can't lead a group away from what the host will read.
+pub data Group {
+  first: Question,
+  viewers: Set<Text>,
+  first_asked: Duration,
+  last_asked: Duration,
+  shown_at: Duration? = none,
+}
+
+pub type GroupId = Int
+pub type Placement = started | joined | repeated | just_shown
+
+// A group that has been shown is kept for good, so that its viewers' repeats are recognized.
+pub type Board {
+  pub readonly rules: Rules,
+  pub readonly groups: Map<GroupId, Group> = Map(),
+  next_id: GroupId = 0,
+}
+
+pub fn Board.new(rules: Rules) -> Board { Board { rules } }
+
+pub fn Group.is_waiting(self) -> Bool { @shown_at is none }
+
+pub fn Group.matches(self, question: Question, rules: Rules) -> Bool {
+  @first.topic == question.topic and @first.pairs.likeness(question.pairs) >= rules.min_likeness
+}
+
+// Whether the group was waiting, or had only just been shown, at the point that a viewer had seen.
+fn Group.is_open(self, seen_at: Duration, rules: Rules) -> Bool {
+  shown_at = @shown_at else return true
+  seen_at < shown_at + rules.cooldown
+}
+
+pub fn Group.has_expired(self, now: Duration, rules: Rules) -> Bool {
+  @is_waiting() and now - @last_asked > rules.patience
+}
+
+pub fn Group.priority(self, now: Duration, rules: Rules) -> Duration {
+  now - @first_asked + rules.viewer_worth * @viewers.size
+}
+
+// Places a question that arrived at `now`, from a viewer who had watched up to `seen_at`.
+pub fn Board.place(
+  edit self,
+  take question: Question,
+  now: Duration,
+  seen_at: Duration,
+) -> Placement {
+  matching = @matching(question)
+
+  // Every match is checked, since the group that counted this viewer may no longer be the closest.
+  if matching.any(id => @groups[id].viewers.has(question.viewer)) { return :repeated }
+
+  open = matching.filter(id => @groups[id].is_open(seen_at, @rules))
+  closest = open.min_by(id => (-@groups[id].first.pairs.likeness(question.pairs), id)) else {
+    @start_group(question, now)
+    return :started
+  }
+
+  edit group = @groups[closest]
+  if not group.is_waiting() { return :just_shown }
+  group.viewers.add(question.viewer)
+  group.last_asked = now
+  :joined
+}
+
+fn Board.matching(self, question: Question) -> List<GroupId> {
+  @groups.keys().filter(id => @groups[id].matches(question, @rules))
+}
+
+fn Board.start_group(edit self, take first: Question, now: Duration) {
+  var viewers = Set<Text>()
+  viewers.add(first.viewer)
+  @groups[@next_id] = Group { first, viewers, first_asked: now, last_asked: now }
+  @next_id += 1
+}
+
+pub fn Board.drop_expired(edit self, now: Duration) {
+  @groups.retain((_, group) => not group.has_expired(now, @rules))
+}
+
+// Returns the waiting group with the highest priority, and of equals the one that was started
+// first.
+pub fn Board.best_waiting(self, now: Duration) -> GroupId? {
+  waiting = @groups.keys().filter(id => @groups[id].is_waiting())
+  waiting.min_by(id => (-@groups[id].priority(now, @rules), id))
+}
+
+pub fn Board.mark_shown(edit self, id: GroupId, now: Duration) {
+  require @groups.has(id)
+
+  @groups[id].shown_at = now
+}
