@@ -1,0 +1,320 @@
+// Package digest condenses a flood of live shopping chat into a trickle of questions that the host
+// can read.
+//
+// A Digest has no clock of its own. Each Tick tells it the time, and comments and product changes
+// happen at the time of the latest Tick, so tick at least once a second.
+package digest
+
+// Keep every use of the library's structs in this file. Some of their names are also macros, and
+// cgo reports those as inconsistent if a second file reaches them.
+
+// #cgo LDFLAGS: ${SRCDIR}/lib/libdigest.a
+// #include <stdlib.h>
+// #include "lib/digest.h"
+import "C"
+
+import (
+	_ "embed"
+	"runtime"
+	"strings"
+	"sync"
+	"time"
+	"unicode/utf8"
+	"unsafe"
+)
+
+// Settings describe one show.
+type Settings struct {
+	PerMinute    int      // The host's pace, in questions a minute.
+	QuestionCues []string // Phrases that mark a question, such as 吗 and 多少.
+	CheerCues    []string // Phrases that mark cheering. A question cue inside one doesn't count.
+	Fillers      []string // Phrases that are ignored when questions are compared, such as 请问.
+	SizeWords    []string // The shop's own names for sizes. They keep questions apart as numbers do.
+	Tuning       *Tuning  // If this is nil, UsualTuning is used.
+}
+
+// Tuning has the settings that most shows can leave alone. Start from UsualTuning.
+type Tuning struct {
+	MinLikeness int           // The percentage of character pairs that grouped questions share.
+	Lag         time.Duration // How far a viewer's video is behind, unless their comment says.
+	ViewerWorth time.Duration // Each viewer moves a question up as much as this much waiting does.
+	Patience    time.Duration // A question is dropped once nobody new has asked for this long.
+	Cooldown    time.Duration // After a question is shown, asking it does nothing for this long.
+}
+
+// UsualTuning returns the library's defaults.
+func UsualTuning() Tuning {
+	usual := C.digest_Tuning_usual()
+	return Tuning{
+		MinLikeness: int(usual.min_likeness),
+		Lag:         goDuration(usual.lag),
+		ViewerWorth: goDuration(usual.viewer_worth),
+		Patience:    goDuration(usual.patience),
+		Cooldown:    goDuration(usual.cooldown),
+	}
+}
+
+// A Comment is one line of chat.
+type Comment struct {
+	Viewer string // Any id that's the same for all of one viewer's comments.
+	Text   string
+	Lag    *time.Duration // How far this viewer's video is behind, or nil if that isn't known.
+}
+
+// An Outcome says what became of a comment.
+type Outcome uint8
+
+const (
+	Started   Outcome = C.digest_Outcome_started    // It's the first of a new group.
+	Joined    Outcome = C.digest_Outcome_joined     // It was counted in a waiting group.
+	Repeated  Outcome = C.digest_Outcome_repeated   // Its viewer was already counted for this.
+	JustShown Outcome = C.digest_Outcome_just_shown // The host has only just been shown this.
+	Cheer     Outcome = C.digest_Outcome_cheer      // It's cheering.
+	Chatter   Outcome = C.digest_Outcome_chatter    // It's neither a question nor a cheer.
+)
+
+// A Release is a question for the host to read.
+type Release struct {
+	Text    string        // The group's first comment, word for word.
+	Viewer  string        // Who wrote that comment.
+	Count   int           // How many different viewers asked.
+	Product string        // The product that they were looking at, or "" if there was none.
+	Waited  time.Duration // The time since the first of them asked.
+}
+
+// A Digest follows one show. Any number of goroutines may use it at once.
+type Digest struct {
+	mutex sync.Mutex
+
+	// The library keeps pointers to these, so they're in C's memory. They're nil once it's closed.
+	heap   *C.digest_Heap
+	handle *C.digest_Digest
+}
+
+// New starts a show at time 0, with no product on it. Close the Digest when the show is over.
+func New(settings Settings) (*Digest, error) {
+	tuning := UsualTuning()
+	if settings.Tuning != nil {
+		tuning = *settings.Tuning
+	}
+
+	var loan loan
+	defer loan.end()
+	input := C.digest_Settings{
+		per_minute:    C.int64_t(settings.PerMinute),
+		question_cues: loan.texts(settings.QuestionCues),
+		cheer_cues:    loan.texts(settings.CheerCues),
+		fillers:       loan.texts(settings.Fillers),
+		size_words:    loan.texts(settings.SizeWords),
+		tuning: C.digest_Tuning{
+			min_likeness: C.int64_t(tuning.MinLikeness),
+			lag:          cDuration(tuning.Lag),
+			viewer_worth: cDuration(tuning.ViewerWorth),
+			patience:     cDuration(tuning.Patience),
+			cooldown:     cDuration(tuning.Cooldown),
+		},
+	}
+	if loan.err != nil {
+		return nil, loan.err
+	}
+
+	d := &Digest{
+		heap:   (*C.digest_Heap)(C.calloc(1, C.sizeof_digest_Heap)),
+		handle: (*C.digest_Digest)(C.calloc(1, C.sizeof_digest_Digest)),
+	}
+	var result C.digest_DigestOrProblem
+	err := d.call(func() C.digest_TryStatus { return C.digest_try_Digest_new(d.heap, &input, &result) })
+	if err != nil {
+		return nil, err
+	}
+	if result.kind == C.digest_DigestOrProblem_failed {
+		d.Close()
+		return nil, Problem(result.anon0[0])
+	}
+	*d.handle = *(*C.digest_Digest)(unsafe.Pointer(&result.anon0))
+	return d, nil
+}
+
+// SetPace changes the host's pace. The wait for the next question counts from the last one.
+func (d *Digest) SetPace(perMinute int) error {
+	var result C.digest_NothingOrProblem
+	err := d.call(func() C.digest_TryStatus {
+		return C.digest_try_Digest_set_pace(d.heap, d.handle, C.int64_t(perMinute), &result)
+	})
+	if err == nil && result.kind == C.digest_NothingOrProblem_failed {
+		return Problem(result.anon0[0])
+	}
+	return err
+}
+
+// ShowProduct says that this product is now on show, or with "" that none is.
+func (d *Digest) ShowProduct(product string) error {
+	var loan loan
+	defer loan.end()
+	input := C.digest_TextOrNone{is_some: product != "", value: loan.text(product)}
+	if loan.err != nil {
+		return loan.err
+	}
+	return d.call(func() C.digest_TryStatus {
+		return C.digest_try_Digest_show_product(d.heap, d.handle, input)
+	})
+}
+
+// AddComment takes in a line of chat, and says what became of it.
+func (d *Digest) AddComment(comment Comment) (Outcome, error) {
+	var loan loan
+	defer loan.end()
+	input := C.digest_Comment{viewer: loan.text(comment.Viewer), text: loan.text(comment.Text)}
+	if loan.err != nil {
+		return Chatter, loan.err
+	}
+	if comment.Lag != nil {
+		input.lag = C.digest_DurationOrNone{is_some: true, value: cDuration(*comment.Lag)}
+	}
+
+	var result C.digest_OutcomeOrProblem
+	err := d.call(func() C.digest_TryStatus {
+		return C.digest_try_Digest_add_comment(d.heap, d.handle, &input, &result)
+	})
+	if err != nil {
+		return Chatter, err
+	}
+	if result.kind == C.digest_OutcomeOrProblem_failed {
+		return Chatter, Problem(result.anon0[0])
+	}
+	return Outcome(result.anon0[0]), nil
+}
+
+// Tick moves the clock to now, which is the time since New, as time.Since gives it. It returns the
+// next question for the host, or nil if none is waiting or the pace doesn't allow one yet.
+func (d *Digest) Tick(now time.Duration) (*Release, error) {
+	var release *Release
+	var problem error
+	err := d.call(func() C.digest_TryStatus {
+		var result C.digest_ReleaseOrNoneOrProblem
+		status := C.digest_try_Digest_tick(d.heap, d.handle, cDuration(now), &result)
+		if status != C.digest_RETURNED {
+			return status
+		}
+		if result.kind == C.digest_ReleaseOrNoneOrProblem_failed {
+			problem = Problem(result.anon0[0])
+			return status
+		}
+
+		// The result is in the Digest's heap, so it's copied and freed before the lock is let go.
+		found := (*C.digest_ReleaseOrNone)(unsafe.Pointer(&result.anon0))
+		if found.is_some {
+			release = goRelease(&found.value)
+		}
+		return C.digest_try_drop_ReleaseOrNone(d.heap, found)
+	})
+	if err != nil {
+		return nil, err
+	}
+	return release, problem
+}
+
+// Close frees the Digest's memory. Later calls return ErrClosed, and closing again does nothing.
+func (d *Digest) Close() {
+	d.mutex.Lock()
+	defer d.mutex.Unlock()
+	d.free()
+}
+
+func (d *Digest) free() {
+	if d.heap == nil {
+		return
+	}
+	C.digest_free_heap(d.heap)
+	C.free(unsafe.Pointer(d.heap))
+	C.free(unsafe.Pointer(d.handle))
+	d.heap, d.handle = nil, nil
+}
+
+// call gives one caller at a time the use of the heap and the handle.
+func (d *Digest) call(use func() C.digest_TryStatus) error {
+	d.mutex.Lock()
+	defer d.mutex.Unlock()
+	if d.heap == nil {
+		return ErrClosed
+	}
+
+	// Why a call stopped belongs to the thread, so stay on one.
+	runtime.LockOSThread()
+	defer runtime.UnlockOSThread()
+	if use() != C.digest_RETURNED {
+		err := &StoppedError{Reason: C.GoString(C.digest_stopped())}
+		d.free()
+		return err
+	}
+	return nil
+}
+
+// Go's cache doesn't look at an archive in LDFLAGS. Embedding it makes each new build count.
+//
+//go:embed lib/libdigest.a
+var _ string
+
+// A loan lets the library read Go's strings in place during one call.
+//
+// Check err before the call. Invalid UTF-8 would stop the library, and lose the whole Digest.
+type loan struct {
+	pinner runtime.Pinner
+	err    error
+}
+
+func (l *loan) text(s string) C.digest_Text {
+	if !utf8.ValidString(s) {
+		l.err = ErrInvalidUTF8
+	}
+	if s == "" {
+		return C.digest_Text{}
+	}
+	data := unsafe.StringData(s)
+	l.pinner.Pin(data)
+	return C.digest_Text{data: (*C.char)(unsafe.Pointer(data)), size: C.size_t(len(s))}
+}
+
+func (l *loan) texts(list []string) C.digest_TextList {
+	if len(list) == 0 {
+		return C.digest_TextList{}
+	}
+	items := make([]C.digest_Text, len(list))
+	for i, s := range list {
+		items[i] = l.text(s)
+	}
+	l.pinner.Pin(&items[0])
+	return C.digest_TextList{data: &items[0], size: C.size_t(len(items))}
+}
+
+func (l *loan) end() { l.pinner.Unpin() }
+
+func cDuration(d time.Duration) C.digest_Duration { return C.digest_Duration(d.Microseconds()) }
+
+func goDuration(d C.digest_Duration) time.Duration { return time.Duration(d) * time.Microsecond }
+
+func goString(text C.digest_Text) string {
+	return strings.Clone(unsafe.String((*byte)(unsafe.Pointer(text.data)), text.size))
+}
+
+func goRelease(from *C.digest_Release) *Release {
+	release := &Release{
+		Text:   goString(from.text),
+		Viewer: goString(from.viewer),
+		Count:  int(from.count),
+		Waited: goDuration(from.waited),
+	}
+	if from.product.is_some {
+		release.Product = goString(from.product.value)
+	}
+	return release
+}
+
+func describe(p Problem) string {
+	var message C.digest_Text
+	if C.digest_try_Problem_describe(nil, C.digest_Problem(p), &message) != C.digest_RETURNED {
+		return "unknown problem"
+	}
+	defer C.digest_drop_Text(&message)
+	return goString(message)
+}

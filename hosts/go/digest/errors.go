@@ -1,0 +1,33 @@
+package digest
+
+// #include "lib/digest.h"
+import "C"
+
+import "errors"
+
+// A Problem is the library's reason for refusing a call. A refused call changes nothing.
+type Problem uint8
+
+const (
+	ErrBadPace          Problem = C.digest_Problem_bad_pace
+	ErrBadLikeness      Problem = C.digest_Problem_bad_likeness
+	ErrNegativeDuration Problem = C.digest_Problem_negative_duration
+	ErrNoQuestionCues   Problem = C.digest_Problem_no_question_cues
+	ErrBlankPhrase      Problem = C.digest_Problem_blank_phrase
+	ErrClockWentBack    Problem = C.digest_Problem_clock_went_back
+)
+
+func (p Problem) Error() string { return "digest: " + describe(p) }
+
+var (
+	// ErrInvalidUTF8 refuses text that couldn't be shown word for word. The Digest carries on.
+	ErrInvalidUTF8 = errors.New("digest: text isn't valid UTF-8")
+
+	// ErrClosed is returned by calls after Close, or after a StoppedError.
+	ErrClosed = errors.New("digest: closed")
+)
+
+// A StoppedError means that the library ran out of memory or met a bug. The Digest is closed.
+type StoppedError struct{ Reason string }
+
+func (e *StoppedError) Error() string { return "digest: stopped: " + e.Reason }
