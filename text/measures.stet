@@ -30,7 +30,7 @@ const sign_chars = Set.of(".。·-−–—+~〜/\u{2044}:*×<>≤≥$¥€£负
 
 // The first character of each of these looks like a number, a size or a unit, but isn't one.
 const everyday_words =
-  known("一下 一样 一起 一直 一般 一定 一共 一些 大家 大概 大约 小姐 小黄车 多少 多久")
+  known("一下 一样 一起 一直 一般 一定 一共 一些 大家 大概 大约 小姐 小黄车 多少 多久 包邮 下单")
 
 // Returns the numbers, units and sizes in folded text, in order and as they were written.
 pub fn measures_in(text: [Char], shop_size_words: Phrases) -> List<Char> {

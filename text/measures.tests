@@ -13,7 +13,8 @@ test "numbers are found with their units and labels" {
 test "everyday words aren't taken for numbers or sizes" {
   expect measures("小姐姐看一下，大概多久发货，和图片一样吗") == ""
   expect measures("3号多少钱") == "3号"
-  expect measures("双十一下单有优惠吗") == "双十一下"
+  expect measures("双十一下单有优惠吗") == "双十一"
+  expect measures("两件包邮吗") == "两件"
 }
 
 test "the same size is found however it's typed" {
