@@ -5,12 +5,12 @@
 // happen at the time of the latest Tick, so tick at least once a second.
 package digest
 
-// Keep every use of the library's structs in this file. Some of their names are also macros, and
-// cgo reports those as inconsistent if a second file reaches them.
+// The header is found by -I, because cgo would look for "lib/digest.h" in its temporary folder first.
 
+// #cgo CFLAGS: -I${SRCDIR}/lib
 // #cgo LDFLAGS: ${SRCDIR}/lib/libdigest.a
 // #include <stdlib.h>
-// #include "lib/digest.h"
+// #include <digest.h>
 import "C"
 
 import (

@@ -1,6 +1,6 @@
 package digest
 
-// #include "lib/digest.h"
+// #include <digest.h>
 import "C"
 
 import "errors"
