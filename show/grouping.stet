@@ -1,5 +1,7 @@
 // Gathers similar questions into groups, and chooses which group the host should hear from next.
 
+import fnv
+import ./lookup { Clue, Lookup }
 import /text/pairs { Pairs }
 
 pub type Percent = Int where 1 <= it <= 100
@@ -34,10 +36,17 @@ pub type Placement = started | joined | repeated | just_shown
 pub type Board {
   pub readonly rules: Rules,
   pub readonly groups: Map<GroupId, Group> = Map(),
+  lookup: Lookup = Lookup.new(),
   next_id: GroupId = 0,
 }
 
 pub fn Board.new(rules: Rules) -> Board { Board { rules } }
+
+fn Question.clues(self) -> List<Clue> {
+  var topic_hash = fnv.hash_64(@topic.product else "")
+  for c in @topic.measures { topic_hash = fnv.hash_64(u32(Int(c)).le_bytes(), topic_hash) }
+  @pairs.sorted.map(pair => (topic_hash, pair))
+}
 
 pub fn Group.is_waiting(self) -> Bool { @shown_at is none }
 
@@ -85,17 +94,24 @@ pub fn Board.place(
 }
 
 fn Board.matching(self, question: Question) -> List<GroupId> {
-  @groups.keys().filter(id => @groups[id].matches(question, @rules))
+  candidates =
+    @lookup.candidates(question.clues(), question.pairs.fewest_shared(@rules.min_likeness))
+  candidates.keys().filter(id => @groups[id].matches(question, @rules))
 }
 
 fn Board.start_group(edit self, take first: Question, now: Duration) {
   var viewers = Set<Text>()
   viewers.add(first.viewer)
+  @lookup.add(@next_id, first.clues())
   @groups[@next_id] = Group { first, viewers, first_asked: now, last_asked: now }
   @next_id += 1
 }
 
 pub fn Board.drop_expired(edit self, now: Duration) {
+  for id, group in @groups {
+    if group.has_expired(now, @rules) { @lookup.remove(id, group.first.clues()) }
+  }
+
   @groups.retain((_, group) => not group.has_expired(now, @rules))
 }
 

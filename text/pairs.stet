@@ -42,3 +42,11 @@ pub fn Pairs.likeness(self, other: Pairs) -> Int {
 
   if in_both == 0 { 0 } else { 200 * in_both / (@sorted.size + other.sorted.size) }
 }
+
+// Returns the fewest of these pairs that any other wording must have, to reach a likeness. The best
+// that it can do is to have no others.
+pub fn Pairs.fewest_shared(self, likeness: Int) -> Int {
+  require 1 <= likeness <= 100
+
+  max((@sorted.size * likeness).ceil_div(200 - likeness), 1)
+}
