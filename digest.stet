@@ -5,7 +5,7 @@
 
 pub module
 
-import ./show/grouping { Board, Percent, Question, Rules, Topic }
+import ./show/grouping { Board, Group, Percent, Question, Rules, Topic }
 import ./show/pacing { Pacer, PerMinute }
 import ./show/products { Change, Timeline }
 import ./text/cues { Cues }
@@ -106,10 +106,34 @@ pub type Digest {
   timeline: Timeline,
   board: Board,
   pacer: Pacer,
+
+  // Every comment that has been accepted.
+  heard: ProofOnly<List<Comment>> = proof_only([]),
+}
+  claim every _, group in @board.groups {
+    was_written(@heard, group.first.viewer, group.first.text)
+  }
+  claim every _, group in @board.groups {
+    group.first.topic.measures == measures_of(group.first.text, @size_words)
+  }
+
+  claim every method except [tick, set_pace] { identical(@pacer, old @pacer) }
+  claim every method except [add_comment] { @heard == old @heard }
+
+spec fn was_written(comments: [Comment], viewer: Str, text: Str) -> Bool {
+  any comment in comments { comment.viewer == viewer and comment.text == text }
+}
+
+fn measures_of(text: Str, size_words: Phrases) -> List<Char> {
+  measures_in(folding.fold(text), size_words)
 }
 
 // Starts a show at time 0, with no product on it.
 export fn Digest.new(settings: Settings) -> Digest fails Problem {
+  claim if succeeds {
+    result.pacer.per_minute == settings.per_minute and result.heard.size == 0
+  }
+
   Tuning { min_likeness, lag, viewer_worth, patience, cooldown } = settings.tuning
   if [lag, viewer_worth, patience, cooldown].any(span => span < 0s) { fail :negative_duration }
   if settings.question_cues.is_empty() { fail :no_question_cues }
@@ -135,17 +159,50 @@ fn pace_of(per_minute: Int) -> PerMinute { PerMinute.of(per_minute) else fail Pr
 
 // Changes the host's pace. The wait for the next question counts from the last one.
 export fn Digest.set_pace(edit self, per_minute: Int) fails Problem {
+  claim fails == (per_minute < 1)
+  claim if fails { identical(self, old self) } else { @pacer.per_minute == per_minute }
+  claim @pacer.last_release == old @pacer.last_release
+
   @pacer.set_pace(pace_of(per_minute))
 }
 
 // Says that this product is now on show, or that none is.
 export fn Digest.show_product(edit self, product: Text?) {
+  claim @timeline.changes == old @timeline.changes + [Change { at: @now, product }]
+
   @timeline.record(Change { at: @now, product })
 }
 
 export fn Digest.add_comment(edit self, comment: Comment) -> Outcome fails Problem {
+  claim fails == ((comment.lag else old @usual_lag) < 0s)
+  claim if fails { identical(self, old self) } else { @heard == old @heard + [comment] }
+
+  // A comment only ever counts in a group with the same sizes and numbers, and the product that its
+  // viewer could see.
+  claim every id, group in @board.groups {
+    if not identical((old @board.groups).get(id), some(group)) {
+      measures_of(group.first.text, @size_words) == measures_of(comment.text, @size_words)
+        and group.first.topic.product
+          == @timeline.product_at(max(@now - (comment.lag else @usual_lag), 0s))
+    }
+  }
+
+  // A group starts at one, and only grows by one, for a viewer who wasn't in it.
+  claim every id, group in @board.groups {
+    if (old @board.groups).get(id) is some(was) {
+      group.viewers.has_all(was.viewers)
+        and (group.viewers.size == was.viewers.size
+          or (group.viewers.size == was.viewers.size + 1
+            and not was.viewers.has(comment.viewer)
+            and group.viewers.has(comment.viewer)))
+    } else {
+      group.viewers.size == 1 and group.viewers.has(comment.viewer)
+    }
+  }
+
   lag = comment.lag else @usual_lag
   if lag < 0s { fail :negative_duration }
+  @heard = proof_only(@heard + [comment])
 
   folded = folding.fold(comment.text)
   match @cues.kind_of(folded) {
@@ -175,12 +232,62 @@ export fn Digest.add_comment(edit self, comment: Comment) -> Outcome fails Probl
 // Moves the clock to `now`, which is the time since the digest was started. Returns the next
 // question for the host, if one is waiting and the pace allows it.
 export fn Digest.tick(edit self, now: Duration) -> Release? fails Problem {
+  claim fails == (now < old @now)
+  claim if fails { identical(self, old self) }
+  claim if succeeds and result is some(release) {
+    was_written(old @heard, release.viewer, release.text)
+  }
+
+  // The pacer is asked about every release, and told of it.
+  claim if succeeds and result is not none {
+    (old @pacer).is_ready(now)
+      and @pacer.per_minute == old @pacer.per_minute
+      and @pacer.last_release == now
+      and @pacer.releases == old @pacer.releases + [now]
+  } else {
+    identical(@pacer, old @pacer)
+  }
+
+  // A tick changes no count.
+  claim every id, group in @board.groups {
+    (old @board.groups).get(id) is some(was) and identical(group.viewers, was.viewers)
+  }
+
+  // The host isn't kept waiting for nothing.
+  claim if succeeds and result is none and (old @pacer).is_ready(now) {
+    every _, group in old @board.groups { not is_live(group, now, @board.rules) }
+  }
+
+  // What's released is the live group with the highest priority, and it won't be released again.
+  claim if succeeds and result is some(release) {
+    any id, best in old @board.groups {
+      is_live(best, now, @board.rules)
+        and describes(release, best)
+        and @board.groups.has(id)
+        and not @board.groups[id].is_waiting()
+        and every _, group in old @board.groups {
+          if is_live(group, now, @board.rules) {
+            group.priority(now, @board.rules) <= best.priority(now, @board.rules)
+          }
+        }
+    }
+  }
+
   if now < @now { fail :clock_went_back }
   @now = now
   @board.drop_expired(now)
   if not @pacer.is_ready(now) { return none }
 
   id = try @board.best_waiting(now)
+  spec best = @board.groups[id]
+  prove identical((old @board.groups).get(id), some(best)) and is_live(best, now, @board.rules)
+  prove every other, rival in old @board.groups {
+    if is_live(rival, now, @board.rules) {
+      identical(@board.groups.get(other), some(rival))
+        and rival.priority(now, @board.rules) <= best.priority(now, @board.rules)
+    }
+  }
+
   @pacer.record_release(now)
   @board.mark_shown(id, now)
   group = @board.groups[id]
@@ -191,4 +298,14 @@ export fn Digest.tick(edit self, now: Duration) -> Release? fails Problem {
     product: group.first.topic.product,
     waited: now - group.first_asked,
   }
+}
+
+spec fn is_live(group: Group, now: Duration, rules: Rules) -> Bool {
+  group.shown_at is none and now - group.last_asked <= rules.patience
+}
+
+spec fn describes(release: Release, group: Group) -> Bool {
+  release.text == group.first.text
+    and release.count == group.viewers.size
+    and release.product == group.first.topic.product
 }

@@ -39,6 +39,7 @@ pub type Board {
   lookup: Lookup = Lookup.new(),
   next_id: GroupId = 0,
 }
+  claim every id, _ in @groups { id < @next_id }
 
 pub fn Board.new(rules: Rules) -> Board { Board { rules } }
 
@@ -68,6 +69,17 @@ pub fn Group.priority(self, now: Duration, rules: Rules) -> Duration {
   now - @first_asked + rules.viewer_worth * @viewers.size
 }
 
+// Whether a waiting group gained the viewer of a question on its own topic, and nobody else.
+pub spec fn is_joined_by(was: Group, group: Group, question: Question) -> Bool {
+  identical(group.first, was.first)
+    and was.first.topic == question.topic
+    and was.shown_at is none
+    and not was.viewers.has(question.viewer)
+    and group.viewers.has(question.viewer)
+    and group.viewers.has_all(was.viewers)
+    and group.viewers.size == was.viewers.size + 1
+}
+
 // Places a question that arrived at `now`, from a viewer who had watched up to `seen_at`.
 pub fn Board.place(
   edit self,
@@ -75,6 +87,17 @@ pub fn Board.place(
   now: Duration,
   seen_at: Duration,
 ) -> Placement {
+  claim every id, _ in old @groups { @groups.has(id) }
+  claim every id, group in @groups {
+    if (old @groups).get(id) is some(was) {
+      identical(group, was) or is_joined_by(was, group, old question)
+    } else {
+      identical(group.first, old question)
+        and group.viewers.size == 1
+        and group.viewers.has((old question).viewer)
+    }
+  }
+
   matching = @matching(question)
 
   // Every match is checked, since the group that counted this viewer may no longer be the closest.
@@ -94,6 +117,10 @@ pub fn Board.place(
 }
 
 fn Board.matching(self, question: Question) -> List<GroupId> {
+  claim every id in result {
+    @groups.has(id) and @groups[id].first.topic == question.topic
+  }
+
   candidates =
     @lookup.candidates(question.clues(), question.pairs.fewest_shared(@rules.min_likeness))
   candidates.keys().filter(id => @groups[id].matches(question, @rules))
@@ -108,6 +135,9 @@ fn Board.start_group(edit self, take first: Question, now: Duration) {
 }
 
 pub fn Board.drop_expired(edit self, now: Duration) {
+  claim every id, group in @groups { identical((old @groups).get(id), some(group)) }
+  claim every id, group in old @groups { @groups.has(id) == not group.has_expired(now, @rules) }
+
   for id, group in @groups {
     if group.has_expired(now, @rules) { @lookup.remove(id, group.first.clues()) }
   }
@@ -118,6 +148,15 @@ pub fn Board.drop_expired(edit self, now: Duration) {
 // Returns the waiting group with the highest priority, and of equals the one that was started
 // first.
 pub fn Board.best_waiting(self, now: Duration) -> GroupId? {
+  claim (result is none) == every _, group in @groups { not group.is_waiting() }
+  claim if result is some(best) {
+    @groups.has(best) and @groups[best].is_waiting() and every _, group in @groups {
+      if group.is_waiting() {
+        group.priority(now, @rules) <= @groups[best].priority(now, @rules)
+      }
+    }
+  }
+
   waiting = @groups.keys().filter(id => @groups[id].is_waiting())
   waiting.min_by(id => (-@groups[id].priority(now, @rules), id))
 }

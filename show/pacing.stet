@@ -7,7 +7,7 @@ pub type Pacer {
   pub readonly last_release: Duration? = none,
 
   // When each question was released, since the pace was last set.
-  releases: ProofOnly<List<Duration>> = proof_only([]),
+  pub readonly releases: ProofOnly<List<Duration>> = proof_only([]),
 }
   // However a minute is chosen, it has no more questions than the pace. One more would have to come
   // less than a minute after the first.

@@ -34,8 +34,13 @@ const everyday_words =
 
 // Returns the numbers, units and sizes in folded text, in order and as they were written.
 pub fn measures_in(text: [Char], shop_size_words: Phrases) -> List<Char> {
+  // Whatever the lists of words hold, no digit is lost, added or moved.
+  claim result.filter(Char.is_digit) == text.filter(Char.is_digit)
+
   var measures = List<Char>(), size_word_end = 0, measure_end = 0, may_be_unit = false
   for at, c in text {
+    invariant measures.filter(Char.is_digit) == text[..at].filter(Char.is_digit)
+
     rest = text[at..]
     size_word = max(size_words.longest_prefix(rest), shop_size_words.longest_prefix(rest))
     size_word_end = max(size_word_end, at + size_word)
