@@ -5,6 +5,9 @@
 
 pub module
 
+// A panic would cost the server all that the Digest holds.
+must only panic explicitly
+
 import ./show/grouping { Board, Group, Percent, Question, Rules, Topic }
 import ./show/pacing { Pacer, PerMinute }
 import ./show/products { Change, Timeline }

@@ -123,7 +123,10 @@ fn Board.matching(self, question: Question) -> List<GroupId> {
 
   candidates =
     @lookup.candidates(question.clues(), question.pairs.fewest_shared(@rules.min_likeness))
-  candidates.keys().filter(id => @groups[id].matches(question, @rules))
+  candidates.keys().filter(id => {
+    group = @groups.get(id) else panic("the lookup only has groups that are on the board")
+    group.matches(question, @rules)
+  })
 }
 
 fn Board.start_group(edit self, take first: Question, now: Duration) {
