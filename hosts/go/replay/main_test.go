@@ -1,0 +1,44 @@
+package main
+
+import (
+	"io"
+	"os"
+	"strings"
+	"testing"
+)
+
+func TestSampleShow(t *testing.T) {
+	in, err := os.Open("show.txt")
+	if err != nil {
+		t.Fatal(err)
+	}
+	defer in.Close()
+
+	var out strings.Builder
+	if err := replay(in, &out, 6); err != nil {
+		t.Fatal(err)
+	}
+	want := `
+   5s [羊毛大衣] ×3 主播这件多少钱？
+  15s [羊毛大衣] ×3 什么时候发货
+  25s [羊毛大衣] ×2 身高160体重120斤穿什么码
+  35s [羊毛大衣] ×2 有XL吗
+  45s [羊毛大衣] ×1 会起球吗
+  55s [围巾] ×4 这个多少钱
+ 1m5s [羊毛大衣] ×1 身高160，体重130斤穿什么码
+1m15s [羊毛大衣] ×1 有L码吗
+1m25s [围巾] ×1 什么时候发货
+`
+	if "\n"+out.String() != want {
+		t.Fatalf("got\n%s\nand wanted%s", &out, want)
+	}
+}
+
+func TestBadLinesAreNamed(t *testing.T) {
+	for _, bad := range []string{"soon say ann 好", "4 say ann 好", "6 sing ann 好", "6 say ann \xff"} {
+		err := replay(strings.NewReader("5 product hat\n"+bad), io.Discard, 6)
+		if err == nil || !strings.HasPrefix(err.Error(), "line 2: ") {
+			t.Errorf("%q gave %v", bad, err)
+		}
+	}
+}
