@@ -49,8 +49,8 @@ pub fn measures_in(text: [Char], shop_size_words: Phrases) -> List<Char> {
       measures.push(c)
       measure_end = at + 1
       may_be_unit = true
-    } else if is_wording(c) {
-      may_be_unit = false  // Punctuation doesn't part a unit from its number, as in 120(公斤).
+    } else if is_wording(c) and c is not '码' | '碼' {
+      may_be_unit = false  // A unit may follow punctuation or 码, as in 120(公斤) and 38码以上.
     }
   }
 

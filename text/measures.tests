@@ -33,7 +33,7 @@ test "no two of these sizes are the same" {
   sizes = [
     "没 S M L XL XXL XXXL 2XL 3XL 🅼 🅻 75B 75C pro max",
     "大码 中码 小码 均码 加大码 加加大码 特大码 超大码 大杯 大瓶 长款 短款 中长款 单人 双人",
-    "37 37.5 375 37码半 38 欧码38 美码38 身高160 体重160 胸围90 腰围90 家庭装 旅行装",
+    "37 37.5 375 37码半 38 38码以上 38码以下 欧码38 美码38 身高160 体重160 胸围90 腰围90 家庭装 旅行装",
     "15 1.5 1,5 1-5 1/5 1:5 1,-5 -15 .15 15% $15 ¥15 102 10² ① ② ½ ¼ 🔟 Ⅲ Ⅳ ٧",
     "120斤 120公斤 120多斤 120多公斤 120斤以上 120斤以下 120kg 120cm 500克 500千克 500毫升 500升",
     "3岁 3个月 3个 3号 3件 3段 一件 两件 三件 十件 十一件 二十件 半斤 一斤 一斤半 一米六 一米七 贰号 叁号",
