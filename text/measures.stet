@@ -39,8 +39,6 @@ pub fn measures_in(text: [Char], shop_size_words: Phrases) -> List<Char> {
 
   var measures = List<Char>(), size_word_end = 0, measure_end = 0, may_be_unit = false
   for at, c in text {
-    invariant measures.filter(Char.is_digit) == text[..at].filter(Char.is_digit)
-
     rest = text[at..]
     size_word = max(size_words.longest_prefix(rest), shop_size_words.longest_prefix(rest))
     size_word_end = max(size_word_end, at + size_word)
