@@ -25,8 +25,11 @@ const unit_chars = Set.of(
   ].join("").char_list()
 )
 
-// These count straight before a number, as in 1.5, 1/2, -5 and $20.
-const sign_chars = Set.of(".。·-−–—+~〜/\u{2044}:*×<>≤≥$¥€£负".char_list())
+// These count straight before a number, as in .5, -5 and $20.
+const sign_chars = Set.of(".-−+<>≤≥$¥€£负".char_list())
+
+// These count between two numbers, as in 1/2 and 200*230, and are punctuation anywhere else.
+const joiner_chars = Set.of("。·–—~〜/\u{2044}:*×".char_list())
 
 // The first character of each of these looks like a number, a size or a unit, but isn't one.
 const everyday_words =
@@ -59,11 +62,13 @@ fn is_measure_at(text: [Char], at: Int, may_be_unit: Bool) -> Bool {
   require 0 <= at < text.size
 
   c = text[at]
-  if is_numeral(c) and at > 0 and is_numeral(text[at - 1]) { return true }  // As in 十一下单.
+  is_after_number = at > 0 and is_numeral(text[at - 1])
+  if is_after_number and is_numeral(c) { return true }  // As in 十一下单.
   if everyday_words.longest_prefix(text[at..]) > 0 { return false }
   if is_numeral(c) or is_alphabetic(c) or size_chars.has(c) { return true }
   if may_be_unit and unit_chars.has(c) { return true }
-  sign_chars.has(c) and text.get(at + 1) is some(next) and is_numeral(next)
+  is_sign = sign_chars.has(c) or (is_after_number and joiner_chars.has(c))
+  is_sign and text.get(at + 1) is some(next) and is_numeral(next)
 }
 
 // Whether a character would change the number before it, if the text between them were left out.

@@ -22,6 +22,8 @@ test "the same size is found however it's typed" {
     ("有XL码吗", "ｘｌ有吗"),
     ("39码有吗", "有３９的吗"),
     ("120公斤", "120（公斤）"),
+    ("身高160", "你好。身高：160"),
+    ("120斤", "主播～120斤"),
     ("160 120斤", "160，120 斤"),
     ("身高160体重120", "身高160, 体重120."),
   )
