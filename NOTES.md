@@ -18,3 +18,19 @@
    about another product.
 6. When my pace allows a question and one is waiting, I get one: the one with the best mix of
    popularity and waiting time.
+
+## Other rules
+- Of several groups that a question matches, it joins the most alike, and of equals the oldest.
+- Of groups with equal priority, the oldest is released first.
+- A repeat doesn't keep a question from going stale. If it's dropped unshown, its viewers may ask again.
+- A viewer who asks during the cooldown isn't counted, and may ask again after it. The cooldown runs
+  by their own video, so it ends later for someone who is further behind.
+- A viewer whose lag reaches back before the digest started is taken to see the product of time 0.
+- A question that's asked with no product on show is released with none.
+- A new pace counts from the last release.
+- A tick that's earlier than the last, a negative lag and text that isn't UTF-8 are refused, and
+  change nothing. A tick far in the future is believed, so pass a monotonic time.
+- Sizes and numbers have to come in the same order, with the same units and labels, so 120斤 isn't
+  merged with a bare 120. The exception is 码: 39码 is the same as 39.
+- Common words that only look like a number or a size, such as 一下 and 大家, don't count as one.
+- Traditional and simplified characters are different characters, so cues should list both if needed.
