@@ -1,0 +1,70 @@
+// Checks which sizes and numbers keep questions apart, in a show that supplies no size words.
+
+import digest { Comment, Digest, Outcome, Release, Settings, Tuning }
+
+const settings = Settings {
+  per_minute: 6,
+  question_cues: ["吗", "什么", "怎么"],
+  fillers: ["主播"],
+}
+
+// Each text comes from a different viewer.
+fn ask_all(edit show: Digest, texts: [Str]) -> List<Outcome> {
+  var outcomes = List<Outcome>()
+  for at, text in texts {
+    outcomes.push(show.add_comment(Comment { viewer: "viewer {at}", text }))
+  }
+
+  outcomes
+}
+
+test "the host hears about both men's and women's sizes" {
+  var show = Digest.new(settings)
+  texts = ["男码还有货吗", "女码还有货吗", "主播，女码还有货吗？"]
+  expect ask_all(edit show, texts) == [:started, :started, :joined]
+  expect show.tick(0s) is some(Release { text: "女码还有货吗", count: 2, .. })
+  expect show.tick(10s) is some(Release { text: "男码还有货吗", count: 1, .. })
+}
+
+test "a viewer's question about another size is no repeat" {
+  var show = Digest.new(settings)
+  expect show.add_comment(Comment { viewer: "ann", text: "男码42有货吗" }) == :started
+  expect show.add_comment(Comment { viewer: "ann", text: "女码42有货吗" }) == :started
+  expect show.add_comment(Comment { viewer: "ann", text: "男码42有货吗" }) == :repeated
+}
+
+test "children's and adults' sizes stay apart, whatever the likeness and the fillers" {
+  var show = Digest.new(
+    each(
+      settings,
+      Settings { ..settings, tuning: Tuning { min_likeness: 1 } },
+      Settings { ..settings, fillers: ["主播", "男", "女", "童", "成人"] },
+    )
+  )
+
+  texts = ["童码什么时候补货", "成人码什么时候补货", "男童130还有货吗", "女童130还有货吗"]
+  expect ask_all(edit show, texts) == [:started, :started, :started, :started]
+}
+
+test "under a number, over it and the number itself stay apart" {
+  var show = Digest.new(settings)
+  texts = ["不到120斤可以穿吗", "超过120斤可以穿吗", "120斤可以穿吗", "不到 120斤可以穿吗"]
+  expect ask_all(edit show, texts) == [:started, :started, :started, :joined]
+  expect show.tick(0s) is some(Release { text: "不到120斤可以穿吗", count: 2, .. })
+}
+
+test "under and over a Chinese numeral stay apart" {
+  var show = Digest.new(settings)
+  texts = ["不到三岁的宝宝可以用吗", "超过三岁的宝宝可以用吗"]
+  expect ask_all(edit show, texts) == [:started, :started]
+}
+
+test "addressing the host as 美女 names no size" {
+  var show = Digest.new(settings)
+  expect ask_all(edit show, ["什么时候发货", "美女什么时候发货"]) == [:started, :joined]
+}
+
+test "不到 with no number after it is ordinary wording" {
+  var show = Digest.new(settings)
+  expect ask_all(edit show, ["收不到货怎么办", "没收到货怎么办"]) == [:started, :joined]
+}
