@@ -9,7 +9,10 @@ const wordings: List<Text> = [
   "甲乙丙丁吗", "乙丙丁吗戊", "乙丙丁吗戊己庚", "丙丁吗戊己", "丁吗", "吗", "包邮吗",
 ]
 
-const sizes: List<Text> = ["", "", "", "38", "39", "l"]
+// A show uses one of these lists, so that its sizes are few enough to meet often.
+const plain_sizes: List<Text> = ["", "", "", "38", "39", "l"]
+const qualified_sizes: List<Text> = ["38", "男38", "女38", "童38", "成人38", "不到38", "超过38"]
+
 const products: List<Text?> = [none, "coat", "hat"]
 
 type Pick = Int where 0 <= it < 42
@@ -93,7 +96,7 @@ fn Model.wait(edit self, seconds: Int) -> Release? {
   Release { text, viewer, count: thread.asks.size, product, waited: (now - at) * 1s }
 }
 
-fn compare(steps: [Step], min_likeness: Int) {
+fn compare(steps: [Step], sizes: [Text], min_likeness: Int) {
   tuning = Tuning { min_likeness, lag: 3s, viewer_worth: 7s, patience: 40s, cooldown: 20s }
   var real = Digest.new(Settings { per_minute: 4, question_cues: ["吗"], tuning })
   var model = Model { min_likeness }
@@ -121,7 +124,9 @@ fn compare(steps: [Step], min_likeness: Int) {
   }
 }
 
-test "a short show agrees with the model" (steps: List<Step>) { compare(steps, 65) }
+test "a short show agrees with the model" (steps: List<Step>) {
+  compare(steps, each(plain_sizes, qualified_sizes), 65)
+}
 
 test "a long and busy show agrees with the model" {
   var rng = random.new(each(0..4)), steps = List<Step>()
@@ -135,5 +140,5 @@ test "a long and busy show agrees with the model" {
     })
   }
 
-  compare(steps, each(1, 40, 50, 65, 75, 100))
+  compare(steps, each(plain_sizes, qualified_sizes), each(1, 40, 50, 65, 75, 100))
 }

@@ -68,3 +68,52 @@ test "不到 with no number after it is ordinary wording" {
   var show = Digest.new(settings)
   expect ask_all(edit show, ["收不到货怎么办", "没收到货怎么办"]) == [:started, :joined]
 }
+
+// A way to write part of a question, and what it says about the size.
+data Part { text: Text, meaning: Text }
+
+fn spellings(meaning: Str, texts: [Str]) -> List<Part> { texts.map(text => Part { text, meaning }) }
+
+// Returns every question that has one choice from each of these parts, in this order.
+fn every_question() -> List<Part> {
+  openings = spellings("", ["", "美女", "主播，我找不到，"])
+  wearers = spellings("", [""])
+    + spellings("men", ["男码", "男款", "男士的"])
+    + spellings("women", ["女码", "女款", "女"])
+    + spellings("children", ["童码", "儿童款"])
+    + spellings("boys", ["男童"])
+    + spellings("girls", ["女童"])
+    + spellings("adults", ["成人码", "成 人款"])
+  bounds = spellings("", [""])
+    + spellings("under", ["不到", "不 到 "])
+    + spellings("over", ["超过", "超過\u{3000}"])
+  numbers = spellings("120", ["120斤", "１２０斤"])
+    + spellings("130", ["130斤"])
+    + spellings("three", ["三岁"])
+
+  var questions = openings
+  for parts in [wearers, bounds, numbers, spellings("", ["可以穿吗"])] {
+    questions = questions.flat_map(start => parts.map(part => Part {
+      text: start.text + part.text,
+      meaning: "{start.meaning} {part.meaning}",
+    }))
+  }
+
+  questions
+}
+
+// At a likeness of 1 the wordings all match, so only their sizes can keep these apart.
+test "questions are grouped, or are repeats, exactly when they mean the same size" {
+  fillers: List<Text> = each(["主播"], ["男", "女", "童", "成人", "不到", "超过", "超過"])
+  is_one_viewer = each(false, true)
+  var show = Digest.new(Settings { ..settings, fillers, tuning: Tuning { min_likeness: 1 } })
+  var asked = Set<Text>()
+  for at, question in every_question() {
+    Part { text, meaning } = question
+    viewer = "viewer {if is_one_viewer { 0 } else { at }}"
+    again: Outcome = if is_one_viewer { :repeated } else { :joined }
+    expected: Outcome = if asked.has(meaning) { again } else { :started }
+    expect (text, show.add_comment(Comment { viewer, text })) == (text, expected)
+    asked.add(meaning)
+  }
+}

@@ -55,3 +55,13 @@ test "different numbers are told apart in any sentence" (
   if a == b { return }
   expect measures("{before}{a}{after}") != measures("{before}{b}{after}")
 }
+
+test "who a size is for, and which side of a number, are told apart in any sentence" (
+  before: Text,
+  after: Text,
+) {
+  sizes = "男 女 童 成人 不到120 超过120 不到三 超過三".words()
+    .map(size => measures("{before}{size}{after}"))
+
+  for at, size in sizes { expect not sizes[..at].has(size) }
+}
