@@ -8,12 +8,18 @@
   their own product's id, since viewers who watch behind are still asking about it.
 - **Are 120 and 一百二十 the same number?** We chose no. Numbers are compared as written, because a
   wrong merge breaks a rule, and a missed one only splits a count.
+- **Are 超过120 and 超過120 the same number?** We chose yes, since they're one word in two spellings.
+- **Is 不到 or 超过 part of a number that starts with a sign, as in 不到-5度 and 超过¥100?** We chose
+  yes, since the sign is part of the number.
+- **Does the 女 of 欧美女装 or 完美女款 count?** We chose no: it never does straight after 美. Such a
+  question stays apart from one about men's sizes, but can merge with one that names nobody. A shop
+  can list 女装 or 女款 as a size word.
 
 ## Rules that must always hold
 1. Every question that I'm shown is something a viewer really wrote, word for word.
 2. Questions with different sizes or numbers are never merged.
 3. I'm never shown questions faster than the pace that I chose.
-4. One viewer repeating a question counts once.
+4. One viewer repeating a question counts once, and their question about another size is no repeat.
 5. A question is tied to the product that its viewer was looking at, and is never merged with one
    about another product.
 6. When my pace allows a question and one is waiting, I get one: the one with the best mix of
@@ -32,5 +38,8 @@
   change nothing. A tick far in the future is believed, so pass a monotonic time.
 - Sizes and numbers have to come in the same order, with the same units and labels, so 120斤 isn't
   merged with a bare 120. The exception is 码: 39码 is the same as 39.
+- 男, 女, 童 and 成人 have their place in that order, so 男码42 isn't merged with 42男码. They take no
+  unit of their own, so 男款, 男码 and 男士 are the same size.
 - Common words that only look like a number or a size, such as 一下 and 大家, don't count as one.
 - Traditional and simplified characters are different characters, so cues should list both if needed.
+  The exception is 超過 before a number.

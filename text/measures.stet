@@ -15,6 +15,12 @@ const size_words = known(
     + "欧码 美码 英码 日码 国码 体重 胸围 腰围 臀围 头围 肩宽 衣长 袖长 裤长 裙长 脚长 直径 容量"
 )
 
+// These say who a size is for. They count wherever they stand, apart from the 女 of 美女.
+const wearer_words = known("男 女 童 成人")
+
+// These say which side of a number is meant. They only count straight before one, as in 不到120斤.
+const bound_words = known("不到 超过 超過")
+
 // These count after a number, a size or each other, as in 120公斤 and 大杯. 码 isn't one,
 // since it only means "size", and 39码 is the same as 39.
 const unit_chars = Set.of(
@@ -35,21 +41,26 @@ const joiner_chars = Set.of("。·–—~〜/\u{2044}:*×".char_list())
 const everyday_words =
   known("一下 一样 一起 一直 一般 一定 一共 一些 大家 大概 大约 小姐 小黄车 多少 多久 包邮 下单")
 
-// Returns the numbers, units and sizes in folded text, in order and as they were written.
+// Returns the numbers, units, sizes and qualifiers in folded text, in the order they were written.
 pub fn measures_in(text: [Char], shop_size_words: Phrases) -> List<Char> {
   // Whatever the lists of words hold, no digit is lost, added or moved.
   claim result.filter(Char.is_digit) == text.filter(Char.is_digit)
 
   var measures = List<Char>(), size_word_end = 0, measure_end = 0, may_be_unit = false
+  var qualifier_end = 0
   for at, c in text {
     rest = text[at..]
     size_word = max(size_words.longest_prefix(rest), shop_size_words.longest_prefix(rest))
     size_word_end = max(size_word_end, at + size_word)
+    qualifier_end = max(qualifier_end, at + qualifier_size_at(text, at))
     if c.is_digit() or at < size_word_end or is_measure_at(text, at, may_be_unit) {
       if at > measure_end and needs_gap(measures, c) { measures.push(' ') }
       measures.push(c)
       measure_end = at + 1
       may_be_unit = true
+    } else if at < qualifier_end {
+      measures.push(if c == '過' { '过' } else { c })  // 超過 is the same word as 超过.
+      may_be_unit = false  // A qualifier has no unit, so 男款 is the same size as 男码.
     } else if is_wording(c) and c is not '码' | '碼' {
       may_be_unit = false  // A unit may follow punctuation or 码, as in 120(公斤) and 38码以上.
     }
@@ -69,6 +80,23 @@ fn is_measure_at(text: [Char], at: Int, may_be_unit: Bool) -> Bool {
   if may_be_unit and unit_chars.has(c) { return true }
   is_sign = sign_chars.has(c) or (is_after_number and joiner_chars.has(c))
   is_sign and text.get(at + 1) is some(next) and is_numeral(next)
+}
+
+// Returns the size of the qualifier (a wearer word or a bound word) that starts here, or else 0.
+fn qualifier_size_at(text: [Char], at: Int) -> Size {
+  require 0 <= at < text.size
+
+  if at > 0 and text[at - 1] == '美' and text[at] == '女' { return 0 }  // This addresses the host.
+  rest = text[at..]
+  bound = bound_words.longest_prefix(rest)
+  if bound > 0 and starts_with_number(rest[bound..]) { return bound }
+  wearer_words.longest_prefix(rest)
+}
+
+fn starts_with_number(text: [Char]) -> Bool {
+  unsigned = if text.first() is some(sign) and sign_chars.has(sign) { text[1..] } else { text }
+  first = unsigned.first() else return false
+  is_numeral(first) and everyday_words.longest_prefix(unsigned) == 0
 }
 
 // Whether a character would change the number before it, if the text between them were left out.

@@ -17,6 +17,25 @@ test "everyday words aren't taken for numbers or sizes" {
   expect measures("两件包邮吗") == "两件"
 }
 
+test "who a size is for is found anywhere but in 美女" {
+  expect measures("女") == "女"
+  expect measures("男女同款吗，有儿童的还是成人的") == "男女童成人"
+  expect measures(each("美女", "美 女包邮吗")) == ""
+  expect measures(each("美女，女码有吗", "美女女码有吗", "好美，女码有吗")) == "女"
+}
+
+test "不到 and 超过 are part of a number that comes straight after them" {
+  size = each("不到120斤", "超过三岁", "不到半斤", "超过¥100", "不到-5度", "体重不到120")
+  expect measures("请问{size}可以吗") == size
+  expect measures("超 過 120 斤") == "超过120斤"
+}
+
+test "不到 and 超过 are ordinary wording anywhere else" {
+  expect measures(each("抢不到", "抢不到.", "会超过预算吗", "找不到一样的")) == ""
+  expect measures(each("抢不到，39码还有吗", "39码抢不到")) == "39"
+  expect measures("买不到XL") == "xl"
+}
+
 test "the same size is found however it's typed" {
   (a, b) = each(
     ("有XL码吗", "ｘｌ有吗"),
