@@ -69,6 +69,15 @@ test "不到 with no number after it is ordinary wording" {
   expect ask_all(edit show, ["收不到货怎么办", "没收到货怎么办"]) == [:started, :joined]
 }
 
+// README.md gives this pair as the limit of the built-in lists.
+test "sizes that no list knows merge until the shop supplies them" {
+  texts = ["孕妇款什么时候补货", "老人款什么时候补货"]
+  var unlisted = Digest.new(settings)
+  expect ask_all(edit unlisted, texts) == [:started, :joined]
+  var listed = Digest.new(Settings { ..settings, size_words: ["孕妇", "老人"] })
+  expect ask_all(edit listed, texts) == [:started, :started]
+}
+
 // A way to write part of a question, and what it says about the size.
 data Part { text: Text, meaning: Text }
 
