@@ -116,3 +116,20 @@ test "a call that's refused changes nothing" {
   _ = digest.say("ann", "多少钱")
   expect digest.tick(19s) is none and digest.tick(20s) is not none
 }
+
+// This is the longest Duration that Go has, which a shop might choose to rank by count alone.
+test "the more popular question comes first, however much a viewer is worth" {
+  tuning = Tuning { viewer_worth: Duration.from_ms(9_223_372_036_854) }
+  var digest = Digest.new(Settings { ..settings, tuning })
+  for viewer in 0..200 { _ = digest.say("{viewer}", "包邮吗") }
+  for viewer in 0..900 { _ = digest.say("{viewer}", "多少钱") }
+  expect digest.tick(1s) is some(Release { text: "多少钱", count: 900, .. })
+}
+
+test "the longest cooldown lasts to the end of time" {
+  forever = Duration.from_ms(Int.max_value())
+  var digest = Digest.new(Settings { ..settings, tuning: Tuning { cooldown: forever, lag: 0s } })
+  _ = digest.say("ann", "包邮吗")
+  expect digest.tick(1s) is not none and digest.tick(forever) is none
+  expect digest.say("bo", "包邮吗") == :just_shown
+}

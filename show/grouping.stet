@@ -58,15 +58,16 @@ pub fn Group.matches(self, question: Question, rules: Rules) -> Bool {
 // Whether the group was waiting, or had only just been shown, at the point that a viewer had seen.
 fn Group.is_open(self, seen_at: Duration, rules: Rules) -> Bool {
   shown_at = @shown_at else return true
-  seen_at < shown_at + rules.cooldown
+  seen_at - shown_at < rules.cooldown
 }
 
 pub fn Group.has_expired(self, now: Duration, rules: Rules) -> Bool {
   @is_waiting() and now - @last_asked > rules.patience
 }
 
-pub fn Group.priority(self, now: Duration, rules: Rules) -> Duration {
-  now - @first_asked + rules.viewer_worth * @viewers.size
+// This is in microseconds. A Duration would stop at its limit, and popular groups would then tie.
+pub fn Group.priority(self, now: Duration, rules: Rules) -> i128 {
+  i128(rules.viewer_worth.micros()) * @viewers.size + now.micros() - @first_asked.micros()
 }
 
 // Whether a waiting group gained the viewer of a question on its own topic, and nobody else.
