@@ -8,7 +8,7 @@ pub module
 // A panic would cost the server all that the Digest holds.
 must only panic explicitly
 
-import ./show/grouping { Board, Group, Percent, Question, Rules, Topic }
+import ./show/grouping { Board, Group, GroupId, Percent, Question, Rules, Topic }
 import ./show/pacing { Pacer, PerMinute }
 import ./show/products { Change, Timeline }
 import ./text/cues { Cues }
@@ -119,6 +119,8 @@ pub type Digest {
   claim every _, group in @board.groups {
     group.first.topic.measures == measures_of(group.first.text, @size_words)
   }
+
+  claim 0s <= @now and every _, group in @board.groups { 0s <= group.first_asked <= @now }
 
   claim every method except [tick, set_pace] { identical(@pacer, old @pacer) }
   claim every method except [add_comment] { @heard == old @heard }
@@ -236,7 +238,7 @@ export fn Digest.add_comment(edit self, comment: Comment) -> Outcome fails Probl
 // question for the host, if one is waiting and the pace allows it.
 export fn Digest.tick(edit self, now: Duration) -> Release? fails Problem {
   claim fails == (now < old @now)
-  claim if fails { identical(self, old self) }
+  claim if fails { identical(self, old self) } else { @now == now }
   claim if succeeds and result is some(release) {
     was_written(old @heard, release.viewer, release.text)
   }
@@ -256,23 +258,41 @@ export fn Digest.tick(edit self, now: Duration) -> Release? fails Problem {
     (old @board.groups).get(id) is some(was) and identical(group.viewers, was.viewers)
   }
 
+  // It drops the groups that have gone stale, and no others.
+  claim if succeeds {
+    every id, group in old @board.groups {
+      @board.groups.has(id) == (group.shown_at is not none or is_live(group, now, @board.rules))
+    }
+  }
+
+  // If it releases nothing, it leaves the rest as they were.
+  claim if succeeds and result is none {
+    every id, group in @board.groups { identical((old @board.groups).get(id), some(group)) }
+  }
+
   // The host isn't kept waiting for nothing.
   claim if succeeds and result is none and (old @pacer).is_ready(now) {
     every _, group in old @board.groups { not is_live(group, now, @board.rules) }
   }
 
-  // What's released is the live group with the highest priority, and it won't be released again.
+  // What's released is the live group with the best score. That group alone is marked as shown, so
+  // that it won't be released again.
   claim if succeeds and result is some(release) {
     any id, best in old @board.groups {
-      is_live(best, now, @board.rules)
-        and describes(release, best)
-        and @board.groups.has(id)
-        and not @board.groups[id].is_waiting()
-        and every _, group in old @board.groups {
-          if is_live(group, now, @board.rules) {
-            group.priority(now, @board.rules) <= best.priority(now, @board.rules)
-          }
-        }
+      is_best(old @board, id, now)
+        and describes(release, best, now)
+        and is_only_change(old @board, @board, id, Group { ..best, shown_at: now })
+    }
+  }
+
+  // Nobody is passed over for a question that's no older and has fewer viewers, or for one that's
+  // newer and has no more.
+  claim if succeeds and result is some(release) and @board.rules.viewer_worth > 0s {
+    every _, group in old @board.groups {
+      if is_live(group, now, @board.rules) and now - group.first_asked >= release.waited {
+        group.viewers.size < release.count
+          or (group.viewers.size == release.count and now - group.first_asked == release.waited)
+      }
     }
   }
 
@@ -287,9 +307,11 @@ export fn Digest.tick(edit self, now: Duration) -> Release? fails Problem {
   prove every other, rival in old @board.groups {
     if is_live(rival, now, @board.rules) {
       identical(@board.groups.get(other), some(rival))
-        and rival.priority(now, @board.rules) <= best.priority(now, @board.rules)
+        and score(rival, now, @board.rules) <= score(best, now, @board.rules)
     }
   }
+
+  prove is_best(old @board, id, now)
 
   @pacer.record_release(now)
   @board.mark_shown(id, now)
@@ -307,8 +329,33 @@ spec fn is_live(group: Group, now: Duration, rules: Rules) -> Bool {
   group.shown_at is none and now - group.last_asked <= rules.patience
 }
 
-spec fn describes(release: Release, group: Group) -> Bool {
+// The time that a group has waited, plus the worth of each of its viewers.
+spec fn score(group: Group, now: Duration, rules: Rules) -> Int {
+  now.micros() - group.first_asked.micros() + group.viewers.size * rules.viewer_worth.micros()
+}
+
+// Whether this is the live group with the best score, and of equals the first that was started.
+spec fn is_best(board: Board, id: GroupId, now: Duration) -> Bool {
+  best = board.groups.get(id) else return false
+  is_live(best, now, board.rules) and every other, rival in board.groups {
+    if is_live(rival, now, board.rules) {
+      score(rival, now, board.rules) < score(best, now, board.rules)
+        or (score(rival, now, board.rules) == score(best, now, board.rules) and id <= other)
+    }
+  }
+}
+
+spec fn describes(release: Release, group: Group, now: Duration) -> Bool {
   release.text == group.first.text
+    and release.viewer == group.first.viewer
     and release.count == group.viewers.size
     and release.product == group.first.topic.product
+    and release.waited == now - group.first_asked
+}
+
+// Whether the board now has this group under this id, and every other group on it is as it was.
+spec fn is_only_change(was: Board, board: Board, id: GroupId, changed: Group) -> Bool {
+  identical(board.groups.get(id), some(changed)) and every other, group in board.groups {
+    other == id or identical(was.groups.get(other), some(group))
+  }
 }

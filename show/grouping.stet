@@ -73,6 +73,7 @@ pub fn Group.priority(self, now: Duration, rules: Rules) -> i128 {
 // Whether a waiting group gained the viewer of a question on its own topic, and nobody else.
 pub spec fn is_joined_by(was: Group, group: Group, question: Question) -> Bool {
   identical(group.first, was.first)
+    and group.first_asked == was.first_asked
     and was.first.topic == question.topic
     and was.shown_at is none
     and not was.viewers.has(question.viewer)
@@ -94,6 +95,7 @@ pub fn Board.place(
       identical(group, was) or is_joined_by(was, group, old question)
     } else {
       identical(group.first, old question)
+        and group.first_asked == now
         and group.viewers.size == 1
         and group.viewers.has((old question).viewer)
     }
@@ -154,9 +156,10 @@ pub fn Board.drop_expired(edit self, now: Duration) {
 pub fn Board.best_waiting(self, now: Duration) -> GroupId? {
   claim (result is none) == every _, group in @groups { not group.is_waiting() }
   claim if result is some(best) {
-    @groups.has(best) and @groups[best].is_waiting() and every _, group in @groups {
+    @groups.has(best) and @groups[best].is_waiting() and every id, group in @groups {
       if group.is_waiting() {
-        group.priority(now, @rules) <= @groups[best].priority(now, @rules)
+        group.priority(now, @rules) < @groups[best].priority(now, @rules)
+          or (group.priority(now, @rules) == @groups[best].priority(now, @rules) and best <= id)
       }
     }
   }
