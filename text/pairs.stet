@@ -8,10 +8,26 @@ pub type Pair = Int
 
 // The different pairs in a wording, in rising order.
 pub type Pairs { pub readonly sorted: List<Pair> }
+  claim every late in 0..@sorted.size {
+    every early in 0..late { @sorted[early] < @sorted[late] }
+  }
+
+// How many of these pairs the other wording has too.
+pub spec fn Pairs.shared_with(self, other: Pairs) -> Int {
+  @sorted.count(pair => other.sorted.has(pair))
+}
+
+// Whether the pairs that both have are at least this percentage of the two wordings' pairs.
+pub spec fn Pairs.is_like(self, other: Pairs, percent: Int) -> Bool {
+  @shared_with(other) > 0
+    and 200 * @shared_with(other) >= percent * (@sorted.size + other.sorted.size)
+}
 
 // Punctuation, emoji and filler words are left out. If that leaves one character, it's paired with
 // itself, and if it would leave none, the fillers stay.
 pub fn Pairs.of(text: [Char], fillers: Phrases) -> Pairs {
+  claim if text.any(folding.is_wording) { result.sorted.size > 0 }
+
   is_filler = fillers.cover(text)
   var wording = List<Char>()
   for at, c in text {
@@ -31,8 +47,15 @@ pub fn Pairs.of(text: [Char], fillers: Phrases) -> Pairs {
 // Returns how many of the two wordings' pairs are in both, as a percentage that's rounded down.
 // This is the Dice coefficient.
 pub fn Pairs.likeness(self, other: Pairs) -> Int {
+  claim every percent in 1..=100 { (result >= percent) == other.is_like(self, percent) }
+
   var mine = 0, theirs = 0, in_both = 0
   while mine < @sorted.size and theirs < other.sorted.size {
+    invariant in_both == other.sorted[..theirs].count(pair => @sorted.has(pair))
+    invariant every i in 0..mine {
+      every j in theirs..other.sorted.size { @sorted[i] < other.sorted[j] }
+    }
+
     a = @sorted[mine]
     b = other.sorted[theirs]
     if a <= b { mine += 1 }
@@ -47,6 +70,25 @@ pub fn Pairs.likeness(self, other: Pairs) -> Int {
 // that it can do is to have no others.
 pub fn Pairs.fewest_shared(self, likeness: Int) -> Int {
   require 1 <= likeness <= 100
+  claim result >= 1
+  claim every other: Pairs {
+    if @is_like(other, likeness) { @shared_with(other) >= result }
+  } by {
+    shares_at_most_all(self, other)
+  }
 
   max((@sorted.size * likeness).ceil_div(200 - likeness), 1)
+}
+
+// So a question is always like an exact repeat of itself.
+pub proof fn is_like_itself(pairs: Pairs, percent: Int) {
+  require pairs.sorted.size > 0, percent <= 100
+  claim pairs.is_like(pairs, percent)
+}
+
+proof fn shares_at_most_all(pairs: Pairs, other: Pairs) {
+  claim pairs.shared_with(other) <= other.sorted.size
+
+  filter_is(pairs.sorted, pair => other.sorted.has(pair))
+  pigeonhole(pairs.sorted.filter(pair => other.sorted.has(pair)), pair => pair, other.sorted)
 }
