@@ -5,14 +5,40 @@ pub type Clue = (u64, Int)
 
 pub type Lookup { ids_by_clue: Map<Clue, Set<Int>> = Map() }
 
+// Whether the id is filed under this clue.
+pub spec fn Lookup.has(self, id: Int, clue: Clue) -> Bool {
+  @ids_by_clue.get(clue) is some(ids) and ids.has(id)
+}
+
 pub fn Lookup.new() -> Lookup { Lookup {} }
 
 pub fn Lookup.add(edit self, id: Int, clues: [Clue]) {
-  for clue in clues { @ids_by_clue.get_or_insert(clue, Set()).add(id) }
+  claim every other: Int, sought: Clue {
+    @has(other, sought) == ((old self).has(other, sought) or (other == id and clues.has(sought)))
+  }
+
+  for at, clue in clues {
+    invariant every other: Int, sought: Clue {
+      @has(other, sought)
+        == ((old self).has(other, sought) or (other == id and clues[..at].has(sought)))
+    }
+
+    @ids_by_clue.get_or_insert(clue, Set()).add(id)
+  }
 }
 
 pub fn Lookup.remove(edit self, id: Int, clues: [Clue]) {
-  for clue in clues {
+  claim every other: Int, sought: Clue {
+    @has(other, sought)
+      == ((old self).has(other, sought) and not (other == id and clues.has(sought)))
+  }
+
+  for at, clue in clues {
+    invariant every other: Int, sought: Clue {
+      @has(other, sought)
+        == ((old self).has(other, sought) and not (other == id and clues[..at].has(sought)))
+    }
+
     edit ids =
       @ids_by_clue.get(clue) else panic("an id is removed with the clues that it was added with")
     ids.swap_remove(id)
@@ -26,11 +52,30 @@ pub fn Lookup.remove(edit self, id: Int, clues: [Clue]) {
 // up. Choosing the rarest skips the pairs that half the chat has in common, such as 多少.
 pub fn Lookup.candidates(self, clues: [Clue], needed: Int) -> Set<Int> {
   require needed >= 1
+  claim every id: Int {
+    if clues.count(clue => @has(id, clue)) >= needed { result.has(id) }
+  }
+
+  claim every id in result {
+    any clue in clues { @has(id, clue) }
+  }
 
   by_rarity = clues.sorted_by(clue => @ids_by_clue.get(clue)?.size else 0)
+  rarest = by_rarity.first_items(max(clues.size - needed + 1, 0))
   var found = Set<Int>()
-  for clue in by_rarity.first_items(max(clues.size - needed + 1, 0)) {
+  for at, clue in rarest {
+    invariant every id: Int { found.has(id) == rarest[..at].any(done => @has(id, done)) }
+
     if @ids_by_clue.get(clue) is some(ids) { found.add_all(ids) }
+  }
+
+  prove every id: Int {
+    if not found.has(id) { clues.count(clue => @has(id, clue)) < needed }
+  } by {
+    prove rarest.count(clue => @has(id, clue)) == 0
+    prove by_rarity == rarest + by_rarity[rarest.size..]
+    count_join(rarest, by_rarity[rarest.size..], clue => @has(id, clue))
+    prove by_rarity.count(clue => @has(id, clue)) < needed
   }
 
   found
