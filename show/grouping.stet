@@ -41,17 +41,42 @@ pub type Board {
 }
   claim every id, _ in @groups { id < @next_id }
 
+  // The lookup has every group under each of its clues, and has nothing else.
+  claim every id: GroupId, clue: Clue {
+    @lookup.has(id, clue) == (@groups.get(id) is some(group) and group.first.has_clue(clue))
+  }
+
 pub fn Board.new(rules: Rules) -> Board { Board { rules } }
 
+fn Topic.hash(self) -> u64 {
+  var hash = fnv.hash_64(@product else "")
+  for c in @measures { hash = fnv.hash_64(u32(Int(c)).le_bytes(), hash) }
+  hash
+}
+
+spec fn Question.has_clue(self, clue: Clue) -> Bool {
+  clue.0 == @topic.hash() and @pairs.sorted.has(clue.1)
+}
+
 fn Question.clues(self) -> List<Clue> {
-  var topic_hash = fnv.hash_64(@topic.product else "")
-  for c in @topic.measures { topic_hash = fnv.hash_64(u32(Int(c)).le_bytes(), topic_hash) }
+  claim every clue: Clue { result.has(clue) == @has_clue(clue) }
+  claim result.all_distinct(clue => clue)
+
+  topic_hash = @topic.hash()
   @pairs.sorted.map(pair => (topic_hash, pair))
+}
+
+// Whether a question has the topic of a group's first one, and is enough like it.
+pub spec fn belongs_in(question: Question, group: Group, rules: Rules) -> Bool {
+  question.topic == group.first.topic
+    and question.pairs.is_like(group.first.pairs, rules.min_likeness)
 }
 
 pub fn Group.is_waiting(self) -> Bool { @shown_at is none }
 
 pub fn Group.matches(self, question: Question, rules: Rules) -> Bool {
+  claim result == belongs_in(question, self, rules)
+
   @first.topic == question.topic and @first.pairs.likeness(question.pairs) >= rules.min_likeness
 }
 
@@ -119,17 +144,31 @@ pub fn Board.place(
   :joined
 }
 
+// Returns the groups that a search of the whole board would find.
 fn Board.matching(self, question: Question) -> List<GroupId> {
   claim every id in result {
-    @groups.has(id) and @groups[id].first.topic == question.topic
+    @groups.has(id) and belongs_in(question, @groups[id], @rules)
   }
 
-  candidates =
-    @lookup.candidates(question.clues(), question.pairs.fewest_shared(@rules.min_likeness))
-  candidates.keys().filter(id => {
-    group = @groups.get(id) else panic("the lookup only has groups that are on the board")
-    group.matches(question, @rules)
-  })
+  claim every id, group in @groups {
+    if belongs_in(question, group, @rules) { result.has(id) }
+  }
+
+  clues = question.clues()
+  candidates = @lookup.candidates(clues, question.pairs.fewest_shared(@rules.min_likeness))
+  prove every id, group in @groups {
+    if belongs_in(question, group, @rules) { candidates.has(id) }
+  } by {
+    prove question.topic.hash() == group.first.topic.hash()
+    prove every i in 0..clues.size {
+      @lookup.has(id, clues[i]) == group.first.pairs.sorted.has(question.pairs.sorted[i])
+    }
+
+    prove clues.count(clue => @lookup.has(id, clue))
+      == question.pairs.shared_with(group.first.pairs)
+  }
+
+  candidates.keys().filter(id => @groups[id].matches(question, @rules))
 }
 
 fn Board.start_group(edit self, take first: Question, now: Duration) {
@@ -145,6 +184,13 @@ pub fn Board.drop_expired(edit self, now: Duration) {
   claim every id, group in old @groups { @groups.has(id) == not group.has_expired(now, @rules) }
 
   for id, group in @groups {
+    invariant every other: GroupId, clue: Clue {
+      @lookup.has(other, clue)
+        == ((old @lookup).has(other, clue)
+          and (_rest.has(other)
+            or not (@groups.get(other) is some(done) and done.has_expired(now, @rules))))
+    }
+
     if group.has_expired(now, @rules) { @lookup.remove(id, group.first.clues()) }
   }
 

@@ -28,6 +28,7 @@ pub fn Lookup.add(edit self, id: Int, clues: [Clue]) {
 }
 
 pub fn Lookup.remove(edit self, id: Int, clues: [Clue]) {
+  proved require clues.all_distinct(clue => clue), every clue in clues { @has(id, clue) }
   claim every other: Int, sought: Clue {
     @has(other, sought)
       == ((old self).has(other, sought) and not (other == id and clues.has(sought)))
@@ -39,8 +40,8 @@ pub fn Lookup.remove(edit self, id: Int, clues: [Clue]) {
         == ((old self).has(other, sought) and not (other == id and clues[..at].has(sought)))
     }
 
-    edit ids =
-      @ids_by_clue.get(clue) else panic("an id is removed with the clues that it was added with")
+    prove @has(id, clue)
+    edit ids = @ids_by_clue[clue]
     ids.swap_remove(id)
     if ids.is_empty() { @ids_by_clue.swap_remove(clue) }
   }
