@@ -8,7 +8,10 @@ pub module
 // A panic would cost the server all that the Digest holds.
 must only panic explicitly
 
-import ./show/grouping { Board, Group, GroupId, Percent, Question, Rules, Topic }
+import ./show/grouping {
+  belongs_in, differ_only_at, is_joined_by, is_started_by, Board, Group, GroupId, Percent, Question,
+  Rules, Topic,
+}
 import ./show/pacing { Pacer, PerMinute }
 import ./show/products { Change, Timeline }
 import ./text/cues { Cues }
@@ -133,6 +136,26 @@ fn measures_of(text: Str, size_words: Phrases) -> List<Char> {
   measures_in(folding.fold(text), size_words)
 }
 
+// The point in the show that a comment's viewer had watched up to.
+spec fn Digest.seen_at(self, comment: Comment) -> Duration {
+  max(@now - (comment.lag else @usual_lag), 0s)
+}
+
+// What a comment asks, if it's a question. Only claims use this.
+fn question_of(
+  comment: Comment,
+  product: Text?,
+  size_words: Phrases,
+  fillers: Phrases,
+) -> Question {
+  Question {
+    viewer: comment.viewer,
+    text: comment.text,
+    topic: Topic { product, measures: measures_of(comment.text, size_words) },
+    pairs: Pairs.of(folding.fold(comment.text), fillers),
+  }
+}
+
 // Starts a show at time 0, with no product on it.
 export fn Digest.new(settings: Settings) -> Digest fails Problem {
   claim if succeeds {
@@ -182,6 +205,46 @@ export fn Digest.add_comment(edit self, comment: Comment) -> Outcome fails Probl
   claim fails == ((comment.lag else old @usual_lag) < 0s)
   claim if fails { identical(self, old self) } else { @heard == old @heard + [comment] }
 
+  spec was = old @board
+  spec kind = (old @cues).kind_of(folding.fold(comment.text))
+  spec seen = (old self).seen_at(comment)
+  spec asked = question_of(comment, (old @timeline).product_at(seen), old @size_words, old @fillers)
+
+  // Each outcome is given for its own reason. So a question is counted, unless its viewer already
+  // was, or the host has just been shown it.
+  claim if succeeds {
+    (result == :cheer) == (kind == :cheer) and (result == :chatter) == (kind == :chatter)
+  }
+
+  claim if succeeds and kind == :question {
+    if was.has_counted(asked) {
+      result == :repeated
+    } else if was.has_just_shown(asked, seen) {
+      result == :just_shown or (result == :joined and was.is_awaiting(asked))
+    } else {
+      result == if was.is_awaiting(asked) { :joined } else { :started }
+    }
+  }
+
+  // Each outcome says just what changed.
+  claim if succeeds and result is not :started | :joined { identical(@board, was) }
+  claim if succeeds and result == :started {
+    any id, group in @board.groups {
+      is_started_by(group, asked, @now)
+        and differ_only_at(was, @board, id)
+        and every older, _ in was.groups { older < id }
+    }
+  }
+
+  claim if succeeds and result == :joined {
+    any id, group in was.groups {
+      belongs_in(asked, group, was.rules)
+        and @board.groups.has(id)
+        and is_joined_by(group, @board.groups[id], asked, @now)
+        and differ_only_at(was, @board, id)
+    }
+  }
+
   // A comment only ever counts in a group with the same sizes and numbers, and the product that its
   // viewer could see.
   claim every id, group in @board.groups {
@@ -194,11 +257,11 @@ export fn Digest.add_comment(edit self, comment: Comment) -> Outcome fails Probl
 
   // A group starts at one, and only grows by one, for a viewer who wasn't in it.
   claim every id, group in @board.groups {
-    if (old @board.groups).get(id) is some(was) {
-      group.viewers.has_all(was.viewers)
-        and (group.viewers.size == was.viewers.size
-          or (group.viewers.size == was.viewers.size + 1
-            and not was.viewers.has(comment.viewer)
+    if was.groups.get(id) is some(before) {
+      group.viewers.has_all(before.viewers)
+        and (group.viewers.size == before.viewers.size
+          or (group.viewers.size == before.viewers.size + 1
+            and not before.viewers.has(comment.viewer)
             and group.viewers.has(comment.viewer)))
     } else {
       group.viewers.size == 1 and group.viewers.has(comment.viewer)

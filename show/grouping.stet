@@ -95,16 +95,54 @@ pub fn Group.priority(self, now: Duration, rules: Rules) -> i128 {
   i128(rules.viewer_worth.micros()) * @viewers.size + now.micros() - @first_asked.micros()
 }
 
-// Whether a waiting group gained the viewer of a question on its own topic, and nobody else.
-pub spec fn is_joined_by(was: Group, group: Group, question: Question) -> Bool {
-  identical(group.first, was.first)
-    and group.first_asked == was.first_asked
-    and was.first.topic == question.topic
+// Whether the question's viewer has been counted in any group that the question belongs in.
+pub spec fn Board.has_counted(self, question: Question) -> Bool {
+  any _, group in @groups {
+    belongs_in(question, group, @rules) and group.viewers.has(question.viewer)
+  }
+}
+
+// Whether the question belongs in a group that's waiting.
+pub spec fn Board.is_awaiting(self, question: Question) -> Bool {
+  any _, group in @groups {
+    belongs_in(question, group, @rules) and group.shown_at is none
+  }
+}
+
+// Whether the question belongs in a group whose cooldown hadn't ended at `seen_at`.
+pub spec fn Board.has_just_shown(self, question: Question, seen_at: Duration) -> Bool {
+  any _, group in @groups {
+    belongs_in(question, group, @rules)
+      and group.shown_at is some(shown_at)
+      and seen_at - shown_at < @rules.cooldown
+  }
+}
+
+// Whether a waiting group gained the viewer of a question, and nobody else.
+pub spec fn is_joined_by(was: Group, group: Group, question: Question, now: Duration) -> Bool {
+  identical(group, Group { ..was, viewers: group.viewers, last_asked: now })
     and was.shown_at is none
     and not was.viewers.has(question.viewer)
     and group.viewers.has(question.viewer)
     and group.viewers.has_all(was.viewers)
     and group.viewers.size == was.viewers.size + 1
+}
+
+// Whether a group has just been started by this question.
+pub spec fn is_started_by(group: Group, question: Question, now: Duration) -> Bool {
+  identical(group.first, question)
+    and group.viewers.size == 1
+    and group.viewers.has(question.viewer)
+    and group.first_asked == now
+    and group.last_asked == now
+    and group.shown_at is none
+}
+
+// Whether two boards have the same groups, apart from the one with this id.
+pub spec fn differ_only_at(was: Board, board: Board, id: GroupId) -> Bool {
+  every other: GroupId {
+    other == id or identical(board.groups.get(other), was.groups.get(other))
+  }
 }
 
 // Places a question that arrived at `now`, from a viewer who had watched up to `seen_at`.
@@ -114,15 +152,42 @@ pub fn Board.place(
   now: Duration,
   seen_at: Duration,
 ) -> Placement {
+  spec was = old self
+  spec asked = old question
+
+  // When each answer is given.
+  claim (result == :repeated) == was.has_counted(asked)
+  claim (result == :started)
+    == not (was.has_counted(asked) or was.is_awaiting(asked) or was.has_just_shown(asked, seen_at))
+  claim if result == :just_shown { was.has_just_shown(asked, seen_at) }
+
+  // What each answer means.
+  claim if result is :repeated | :just_shown { identical(self, was) }
+  claim if result == :started {
+    any id, group in @groups {
+      is_started_by(group, asked, now)
+        and differ_only_at(was, self, id)
+        and every older, _ in was.groups { older < id }
+    }
+  }
+
+  claim if result == :joined {
+    any id, group in was.groups {
+      belongs_in(asked, group, @rules)
+        and @groups.has(id)
+        and is_joined_by(group, @groups[id], asked, now)
+        and differ_only_at(was, self, id)
+    }
+  }
+
+  // So no group is lost, and each is as it was unless it counted this question.
   claim every id, _ in old @groups { @groups.has(id) }
   claim every id, group in @groups {
-    if (old @groups).get(id) is some(was) {
-      identical(group, was) or is_joined_by(was, group, old question)
+    if (old @groups).get(id) is some(before) {
+      identical(group, before)
+        or (is_joined_by(before, group, asked, now) and belongs_in(asked, before, @rules))
     } else {
-      identical(group.first, old question)
-        and group.first_asked == now
-        and group.viewers.size == 1
-        and group.viewers.has((old question).viewer)
+      is_started_by(group, asked, now)
     }
   }
 
