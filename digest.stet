@@ -123,10 +123,43 @@ pub type Digest {
     group.first.topic.measures == measures_of(group.first.text, @size_words)
   }
 
+  // Everyone in a count wrote a comment with the sizes and numbers of the one that's shown.
+  claim every _, group in @board.groups {
+    every viewer in group.viewers {
+      any comment in @heard {
+        comment.viewer == viewer
+          and measures_of(comment.text, @size_words) == group.first.topic.measures
+      }
+    }
+  }
+
+  claim every entry in @board.counted {
+    entry.question.topic.measures == measures_of(entry.question.text, @size_words)
+      and entry.question.pairs.sorted
+        == Pairs.of(folding.fold(entry.question.text), @fillers).sorted
+  }
+
+  // A viewer who sends the same text about the same product is never in two counts for it.
+  claim every late in 0..@board.counted.size {
+    every early in 0..late {
+      if is_sent_again(@board.counted[late].question, @board.counted[early].question) {
+        not @board.groups.has(@board.counted[early].id)
+      }
+    }
+  }
+
   claim 0s <= @now and every _, group in @board.groups { 0s <= group.first_asked <= @now }
 
   claim every method except [tick, set_pace] { identical(@pacer, old @pacer) }
-  claim every method except [add_comment] { @heard == old @heard }
+  claim every method except [add_comment] {
+    @heard == old @heard and identical(@board.counted, old @board.counted)
+  }
+
+spec fn is_sent_again(question: Question, earlier: Question) -> Bool {
+  question.viewer == earlier.viewer
+    and question.text == earlier.text
+    and question.topic.product == earlier.topic.product
+}
 
 spec fn was_written(comments: [Comment], viewer: Str, text: Str) -> Bool {
   any comment in comments { comment.viewer == viewer and comment.text == text }
@@ -231,6 +264,7 @@ export fn Digest.add_comment(edit self, comment: Comment) -> Outcome fails Probl
   claim if succeeds and result == :started {
     any id, group in @board.groups {
       is_started_by(group, asked, @now)
+        and @board.has_added(was, asked, id)
         and differ_only_at(was, @board, id)
         and every older, _ in was.groups { older < id }
     }
@@ -241,6 +275,7 @@ export fn Digest.add_comment(edit self, comment: Comment) -> Outcome fails Probl
       belongs_in(asked, group, was.rules)
         and @board.groups.has(id)
         and is_joined_by(group, @board.groups[id], asked, @now)
+        and @board.has_added(was, asked, id)
         and differ_only_at(was, @board, id)
     }
   }

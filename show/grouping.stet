@@ -2,7 +2,7 @@
 
 import fnv
 import ./lookup { Clue, Lookup }
-import /text/pairs { Pairs }
+import /text/pairs { Pairs, is_like_itself }
 
 pub type Percent = Int where 1 <= it <= 100
 
@@ -32,12 +32,18 @@ pub data Group {
 pub type GroupId = Int
 pub type Placement = started | joined | repeated | just_shown
 
+// A question that started or joined the group with this id.
+pub data Counted { question: Question, id: GroupId }
+
 // A group that has been shown is kept for good, so that its viewers' repeats are recognized.
 pub type Board {
   pub readonly rules: Rules,
   pub readonly groups: Map<GroupId, Group> = Map(),
   lookup: Lookup = Lookup.new(),
   next_id: GroupId = 0,
+
+  // Every question that has been counted, even if its group has since been dropped.
+  pub readonly counted: ProofOnly<List<Counted>> = proof_only([]),
 }
   claim every id, _ in @groups { id < @next_id }
 
@@ -45,6 +51,28 @@ pub type Board {
   claim every id: GroupId, clue: Clue {
     @lookup.has(id, clue) == (@groups.get(id) is some(group) and group.first.has_clue(clue))
   }
+
+  claim every entry in @counted {
+    entry.id < @next_id
+      and if @groups.get(entry.id) is some(group) {
+        belongs_in(entry.question, group, @rules) and group.viewers.has(entry.question.viewer)
+      }
+  }
+
+  // A viewer is only counted again for a question if its first group was dropped.
+  claim every late in 0..@counted.size {
+    every early in 0..late {
+      if is_repeat(@counted[late].question, @counted[early].question) {
+        not @groups.has(@counted[early].id)
+      }
+    }
+  }
+
+pub spec fn is_repeat(question: Question, earlier: Question) -> Bool {
+  question.viewer == earlier.viewer
+    and question.topic == earlier.topic
+    and question.pairs.sorted == earlier.pairs.sorted
+}
 
 pub fn Board.new(rules: Rules) -> Board { Board { rules } }
 
@@ -145,6 +173,11 @@ pub spec fn differ_only_at(was: Board, board: Board, id: GroupId) -> Bool {
   }
 }
 
+// Whether the board's record of counted questions has gained this one, and nothing else.
+pub spec fn Board.has_added(self, was: Board, question: Question, id: GroupId) -> Bool {
+  identical(@counted, was.counted + [Counted { question, id }])
+}
+
 // Places a question that arrived at `now`, from a viewer who had watched up to `seen_at`.
 pub fn Board.place(
   edit self,
@@ -152,6 +185,8 @@ pub fn Board.place(
   now: Duration,
   seen_at: Duration,
 ) -> Placement {
+  proved require question.pairs.sorted.size > 0
+
   spec was = old self
   spec asked = old question
 
@@ -166,6 +201,7 @@ pub fn Board.place(
   claim if result == :started {
     any id, group in @groups {
       is_started_by(group, asked, now)
+        and @has_added(was, asked, id)
         and differ_only_at(was, self, id)
         and every older, _ in was.groups { older < id }
     }
@@ -176,6 +212,7 @@ pub fn Board.place(
       belongs_in(asked, group, @rules)
         and @groups.has(id)
         and is_joined_by(group, @groups[id], asked, now)
+        and @has_added(was, asked, id)
         and differ_only_at(was, self, id)
     }
   }
@@ -206,6 +243,7 @@ pub fn Board.place(
   if not group.is_waiting() { return :just_shown }
   group.viewers.add(question.viewer)
   group.last_asked = now
+  @counted = proof_only(@counted + [Counted { question, id: closest }])
   :joined
 }
 
@@ -237,6 +275,10 @@ fn Board.matching(self, question: Question) -> List<GroupId> {
 }
 
 fn Board.start_group(edit self, take first: Question, now: Duration) {
+  proved require first.pairs.sorted.size > 0 and not @has_counted(first)
+
+  proof is_like_itself(first.pairs, @rules.min_likeness)
+  @counted = proof_only(@counted + [Counted { question: first, id: @next_id }])
   var viewers = Set<Text>()
   viewers.add(first.viewer)
   @lookup.add(@next_id, first.clues())

@@ -11,6 +11,8 @@ pub data Cues { questions: Phrases, cheers: Phrases }
 // with the cheers 好看 and 怎么这么, 好看吗 is a question and 怎么这么好看 isn't. Nor is a bare
 // "???".
 pub fn Cues.kind_of(self, text: [Char]) -> Kind {
+  claim if result == :question { text.any(folding.is_wording) }
+
   is_cheer = @cheers.cover(text)
   var has_cue = false, has_wording = false
   for at, c in text {
