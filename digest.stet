@@ -150,6 +150,16 @@ pub type Digest {
 
   claim 0s <= @now and every _, group in @board.groups { 0s <= group.first_asked <= @now }
 
+  // What each method leaves alone, including any method that's added later.
+  claim every method {
+    identical((@cues, @fillers, @size_words), old (@cues, @fillers, @size_words))
+      and @usual_lag == old @usual_lag
+      and @board.rules == old @board.rules
+  }
+
+  claim every method except [tick] { @now == old @now }
+  claim every method except [show_product] { identical(@timeline, old @timeline) }
+  claim every method except [add_comment, tick] { identical(@board, old @board) }
   claim every method except [tick, set_pace] { identical(@pacer, old @pacer) }
   claim every method except [add_comment] {
     @heard == old @heard and identical(@board.counted, old @board.counted)
@@ -193,6 +203,26 @@ fn question_of(
 export fn Digest.new(settings: Settings) -> Digest fails Problem {
   claim if succeeds {
     result.pacer.per_minute == settings.per_minute and result.heard.size == 0
+  }
+
+  claim if succeeds {
+    result.now == 0s
+      and result.timeline.changes.is_empty()
+      and result.board.groups.is_empty()
+      and result.pacer.last_release is none
+  }
+
+  // Each setting goes where it's meant to.
+  claim if succeeds {
+    result.usual_lag == settings.tuning.lag
+      and result.board.rules.min_likeness == settings.tuning.min_likeness
+      and result.board.rules.viewer_worth == settings.tuning.viewer_worth
+      and result.board.rules.patience == settings.tuning.patience
+      and result.board.rules.cooldown == settings.tuning.cooldown
+      and identical(Phrases.of(settings.question_cues), some(result.cues.questions))
+      and identical(Phrases.of(settings.cheer_cues), some(result.cues.cheers))
+      and identical(Phrases.of(settings.fillers), some(result.fillers))
+      and identical(Phrases.of(settings.size_words), some(result.size_words))
   }
 
   Tuning { min_likeness, lag, viewer_worth, patience, cooldown } = settings.tuning

@@ -93,16 +93,36 @@ test "a question that has gone stale isn't shown" {
 test "bad settings are refused" {
   expect Digest.new(Settings { ..settings, per_minute: each(0, -1) }) fails :bad_pace
   expect Digest.new(Settings { ..settings, question_cues: [] }) fails :no_question_cues
-  expect Digest.new(Settings { ..settings, cheer_cues: [" "] }) fails :blank_phrase
+  blank = each(
+    Settings { ..settings, question_cues: ["吗", ""] },
+    Settings { ..settings, cheer_cues: [" "] },
+    Settings { ..settings, fillers: [" "] },
+    Settings { ..settings, size_words: [" "] },
+  )
+
+  expect Digest.new(blank) fails :blank_phrase
   expect Digest.new(Settings {
     ..settings,
     tuning: Tuning { min_likeness: each(0, 101) },
   }) fails :bad_likeness
 
-  expect Digest.new(Settings {
-    ..settings,
-    tuning: Tuning { patience: -1s },
-  }) fails :negative_duration
+  tuning = each(
+    Tuning { lag: -1us },
+    Tuning { viewer_worth: -1us },
+    Tuning { patience: -1s },
+    Tuning { cooldown: -1us },
+  )
+  expect Digest.new(Settings { ..settings, tuning }) fails :negative_duration
+}
+
+test "with every duration at zero, a question lasts for an instant and has no cooldown" {
+  tuning = Tuning { lag: 0s, viewer_worth: 0s, patience: 0s, cooldown: 0s }
+  var digest = Digest.new(Settings { ..settings, per_minute: Int.max_value(), tuning })
+  expect digest.say("ann", "包邮吗") == :started
+  for viewer in ["bo", "cy"] { _ = digest.say(viewer, "多少钱") }
+  expect digest.tick(0s) is some(Release { text: "包邮吗", .. })
+  expect digest.say("bo", "包邮吗") == :started
+  expect digest.tick(1us) is none
 }
 
 test "a call that's refused changes nothing" {
