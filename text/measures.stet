@@ -5,6 +5,7 @@
 // letters, since in Chinese chat those are mostly sizes, units and models.
 
 import ./folding { is_alphabetic, is_numeral, is_wording, run_together }
+import ./numbers { ends_in_number, is_in_number, numbers_in }
 import ./phrases { Phrases }
 
 // These tell sizes apart wherever they stand, as in 大码, 均码 and 加长.
@@ -37,7 +38,8 @@ const sign_chars = Set.of(".-−+<>≤≥$¥€£负".char_list())
 // These count between two numbers, as in 1/2 and 200*230, and are punctuation anywhere else.
 const joiner_chars = Set.of("。·–—~〜/\u{2044}:*×".char_list())
 
-// The first character of each of these looks like a number, a size or a unit, but isn't one.
+// The first character of each of these looks like a number, a size or a unit, but isn't one. 一
+// is the only numeral that they can hide.
 const everyday_words =
   known("一下 一样 一起 一直 一般 一定 一共 一些 大家 大概 大约 小姐 小黄车 多少 多久 包邮 下单")
 
@@ -46,9 +48,23 @@ pub fn measures_in(text: [Char], shop_size_words: Phrases) -> List<Char> {
   // Whatever the lists of words hold, no digit is lost, added or moved.
   claim result.filter(Char.is_digit) == text.filter(Char.is_digit)
 
+  // Nor is any other numeral or letter, and none are run together or parted. That leaves out 一
+  // only in a text where it starts an everyday word.
+  spec with_one = not has_everyday_one(text)
+  claim numbers_in(result, with_one) == numbers_in(text, with_one)
+
   var measures = List<Char>(), size_word_end = 0, measure_end = 0, may_be_unit = false
   var qualifier_end = 0
   for at, c in text {
+    invariant numbers_in(measures, with_one) == numbers_in(text[..at], with_one)
+    invariant measure_end <= at
+    invariant if at == measure_end or ends_in_number(text[..at], with_one) {
+      at == measure_end and measures.last() == text[..at].last()
+    }
+
+    prove not is_in_number(' ', with_one)
+    prove not is_in_number('过', with_one)
+    prove text[..at + 1] == text[..at] + [c]
     rest = text[at..]
     size_word = max(size_words.longest_prefix(rest), shop_size_words.longest_prefix(rest))
     size_word_end = max(size_word_end, at + size_word)
@@ -69,14 +85,23 @@ pub fn measures_in(text: [Char], shop_size_words: Phrases) -> List<Char> {
   measures
 }
 
+// Whether the text has a word such as 一下 that isn't the end of a number, as it is in 十一下单.
+spec fn has_everyday_one(text: [Char]) -> Bool {
+  any at, c in text {
+    c == '一'
+      and everyday_words.longest_prefix(text[at..]) > 0
+      and not (at > 0 and is_numeral(text[at - 1]))
+  }
+}
+
 fn is_measure_at(text: [Char], at: Int, may_be_unit: Bool) -> Bool {
   require 0 <= at < text.size
 
   c = text[at]
   is_after_number = at > 0 and is_numeral(text[at - 1])
-  if is_after_number and is_numeral(c) { return true }  // As in 十一下单.
+  if is_alphabetic(c) or (is_numeral(c) and (c != '一' or is_after_number)) { return true }
   if everyday_words.longest_prefix(text[at..]) > 0 { return false }
-  if is_numeral(c) or is_alphabetic(c) or size_chars.has(c) { return true }
+  if is_numeral(c) or size_chars.has(c) { return true }
   if may_be_unit and unit_chars.has(c) { return true }
   is_sign = sign_chars.has(c) or (is_after_number and joiner_chars.has(c))
   is_sign and text.get(at + 1) is some(next) and is_numeral(next)
