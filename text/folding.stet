@@ -35,10 +35,19 @@ fn plain_chars(text: Str) -> List<Char> {
     } else if is_numeral(c) {
       chars.push(c)  // Normalizing these would turn 10² into 102.
     } else if not is_invisible(c) {
-      for plain in unicode.nfkc("{c}").chars { chars.push(unicode.lower_char(plain)) }
+      chars.append(spelled_out(c))
     }
   }
 
+  chars
+}
+
+// Returns the ordinary characters that a wide or a squared one stands for. A space keeps their
+// digits from joining a neighbor's, which would turn 2㏠ into 21日 and ㎡3 into m23.
+fn spelled_out(c: Char) -> List<Char> {
+  var chars = unicode.nfkc("{c}").chars.map(unicode.lower_char)
+  if chars.first() is some('0'..='9') { chars.insert(0, ' ') }
+  if chars.last() is some('0'..='9') { chars.push(' ') }
   chars
 }
 

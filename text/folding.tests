@@ -14,4 +14,9 @@ test "a space that parts two numbers or words is kept" {
   expect fold("2 XL") == "2 xl".char_list()
 }
 
+test "the digits inside a squared character don't join those beside it" {
+  expect fold("2㏠") == "2 1日".char_list() and fold("㋀") == "1月".char_list()
+  expect fold("80㎡3室") == "80m2 3室".char_list() and fold("80㎡的") == "80m2的".char_list()
+}
+
 test "raised and circled numbers don't become digits" { expect fold("10²①") == "10²①".char_list() }
