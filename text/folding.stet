@@ -2,6 +2,7 @@
 // only ever compared, and never shown.
 
 import unicode
+import ./numbers { numbers_in, one_more }
 
 const han_numerals = Set.of(
   "零一二三四五六七八九十百千万亿两俩仨半幺廿卅壹贰叁肆伍陆柒捌玖拾佰仟萬億兩倆貳參陸🔟".char_list()
@@ -10,14 +11,35 @@ const han_numerals = Set.of(
 // Returns the text in lower case and ordinary width, without invisible characters or spaces. One
 // space is kept where two numbers or spelled words would run together, so "1 5" isn't read as 15.
 pub fn fold(text: Str) -> List<Char> {
+  // Dropping the spaces neither loses a number nor joins two.
+  claim every with_one: Bool {
+    numbers_in(result, with_one) == numbers_in(as_read(text), with_one)
+  }
+
+  plain = plain_chars(text)
   var folded = List<Char>(), is_after_space = false
-  for c in plain_chars(text) {
+  for at, c in plain {
+    invariant every with_one: Bool {
+      numbers_in(folded, with_one) == numbers_in(plain[..at], with_one)
+    }
+
+    invariant if is_after_space {
+      at > 0 and plain[at - 1].is_space()
+    } else {
+      folded.last() == plain[..at].last()
+    }
+
+    prove plain[..at + 1] == plain[..at] + [c]
+    proof one_more(plain[..at], c)
+    proof one_more(folded, ' ')
+    proof space_is_no_number(c)
     if c.is_space() {
       is_after_space = true
       continue
     }
 
     if is_after_space and folded.last() is some(last) and run_together(last, c) { folded.push(' ') }
+    proof one_more(folded, c)
     folded.push(c)
     is_after_space = false
   }
@@ -25,9 +47,38 @@ pub fn fold(text: Str) -> List<Char> {
   folded
 }
 
+proof fn space_is_no_number(c: Char) {
+  claim if c.is_space() { not is_numeral(c) and not is_alphabetic(c) }
+
+  prove if c.is_space() { not han_numerals.has(c) }
+  prove if c.is_space() {
+    unicode.category(c) is not :decimal_number | :letter_number | :other_number
+  }
+
+  prove if c.is_space() { not unicode.is_lower(c) }
+  prove if c.is_space() { not unicode.is_upper(c) }
+}
+
+// What a character stands for. A digit of any script is that digit, and any other numeral is
+// itself.
+spec fn reading(c: Char) -> [Char] {
+  if unicode.digit_value(c) is some(digit) { return [Char(u8(digit) + '0')] }
+  if is_numeral(c) or is_common_han(c) { return [c] }
+  if Int(c) < 128 { return [c.lower_ascii()] }
+  if is_invisible(c) { [] } else { spelled_out(c) }
+}
+
+pub spec fn as_read(text: Str) -> [Char] { text.chars.remaining().flat_map(reading) }
+
 fn plain_chars(text: Str) -> List<Char> {
+  claim result == as_read(text)
+
   var chars = List<Char>()
   for c in text.chars {
+    invariant chars + as_read(_rest) == as_read(text)
+
+    prove if Int(c) < 128 { reading(c) == [c.lower_ascii()] }
+    prove if is_common_han(c) { reading(c) == [c] }
     if Int(c) < 128 or is_common_han(c) {
       chars.push(c.lower_ascii())
     } else if unicode.digit_value(c) is some(digit) {

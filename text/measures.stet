@@ -4,8 +4,8 @@
 // size into another. So whatever is in doubt is kept, including every word that's spelled in
 // letters, since in Chinese chat those are mostly sizes, units and models.
 
-import ./folding { is_alphabetic, is_numeral, is_wording, run_together }
-import ./numbers { ends_in_number, is_in_number, numbers_in }
+import ./folding { as_read, fold, is_alphabetic, is_numeral, is_wording, run_together }
+import ./numbers { ends_in_number, is_in_number, numbers_in, one_more }
 import ./phrases { Phrases }
 
 // These tell sizes apart wherever they stand, as in 大码, 均码 and 加长.
@@ -50,31 +50,40 @@ pub fn measures_in(text: [Char], shop_size_words: Phrases) -> List<Char> {
 
   // Nor is any other numeral or letter, and none are run together or parted. That leaves out 一
   // only in a text where it starts an everyday word.
-  spec with_one = not has_everyday_one(text)
-  claim numbers_in(result, with_one) == numbers_in(text, with_one)
+  claim numbers_in(result, false) == numbers_in(text, false)
+  claim if not has_everyday_one(text) { numbers_in(result, true) == numbers_in(text, true) }
 
   var measures = List<Char>(), size_word_end = 0, measure_end = 0, may_be_unit = false
   var qualifier_end = 0
   for at, c in text {
-    invariant numbers_in(measures, with_one) == numbers_in(text[..at], with_one)
+    invariant measures.filter(Char.is_digit) == text[..at].filter(Char.is_digit)
     invariant measure_end <= at
-    invariant if at == measure_end or ends_in_number(text[..at], with_one) {
-      at == measure_end and measures.last() == text[..at].last()
-    }
+    invariant if at == measure_end { measures.last() == text[..at].last() }
+    invariant keeps_numbers(measures, text[..at], at == measure_end, false)
+    invariant has_everyday_one(text) or keeps_numbers(measures, text[..at], at == measure_end, true)
 
-    prove not is_in_number(' ', with_one)
-    prove not is_in_number('过', with_one)
+    prove not is_in_number(' ', true) and not is_in_number('过', true)
     prove text[..at + 1] == text[..at] + [c]
+    proof one_more(text[..at], c)
+    proof one_more(measures, ' ')
     rest = text[at..]
     size_word = max(size_words.longest_prefix(rest), shop_size_words.longest_prefix(rest))
     size_word_end = max(size_word_end, at + size_word)
     qualifier_end = max(qualifier_end, at + qualifier_size_at(text, at))
     if c.is_digit() or at < size_word_end or is_measure_at(text, at, may_be_unit) {
       if at > measure_end and needs_gap(measures, c) { measures.push(' ') }
+      prove numbers_in(measures, false) == numbers_in(text[..at], false)
+      prove if is_in_number(c, false) {
+        ends_in_number(measures, false) == ends_in_number(text[..at], false)
+      }
+
+      proof one_more(measures, c)
       measures.push(c)
       measure_end = at + 1
       may_be_unit = true
     } else if at < qualifier_end {
+      prove not is_in_number(c, false)
+      proof one_more(measures, if c == '過' { '过' } else { c })
       measures.push(if c == '過' { '过' } else { c })  // 超過 is the same word as 超过.
       may_be_unit = false  // A qualifier has no unit, so 男款 is the same size as 男码.
     } else if is_wording(c) and c is not '码' | '碼' {
@@ -83,6 +92,21 @@ pub fn measures_in(text: [Char], shop_size_words: Phrases) -> List<Char> {
   }
 
   measures
+}
+
+// Whether the measures have the numbers of the text so far, and have just taken any that it ends
+// in.
+spec fn keeps_numbers(measures: [Char], done: [Char], took_last: Bool, with_one: Bool) -> Bool {
+  numbers_in(measures, with_one) == numbers_in(done, with_one)
+    and (took_last or not ends_in_number(done, with_one))
+}
+
+// Two comments that could be merged have the same numbers, as their viewers typed them.
+pub proof fn numbers_stay_apart(a: Str, b: Str, shop_size_words: Phrases) {
+  spec with_one = not has_everyday_one(fold(a)) and not has_everyday_one(fold(b))
+  claim if measures_in(fold(a), shop_size_words) == measures_in(fold(b), shop_size_words) {
+    numbers_in(as_read(a), with_one) == numbers_in(as_read(b), with_one)
+  }
 }
 
 // Whether the text has a word such as 一下 that isn't the end of a number, as it is in 十一下单.

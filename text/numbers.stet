@@ -20,3 +20,16 @@ pub spec fn numbers_in(text: [Char], with_one: Bool) -> [Char] {
   if not is_in_number(last, with_one) { return numbers_in(before, with_one) }
   numbers_in(before, with_one) + if ends_in_number(before, with_one) { [last] } else { [' ', last] }
 }
+
+pub proof fn one_more(text: [Char], c: Char) {
+  claim every with_one: Bool {
+    numbers_in(text + [c], with_one)
+      == if not is_in_number(c, with_one) {
+        numbers_in(text, with_one)
+      } else if ends_in_number(text, with_one) {
+        numbers_in(text, with_one) + [c]
+      } else {
+        numbers_in(text, with_one) + [' ', c]
+      }
+  }
+}
