@@ -35,3 +35,53 @@ test "every character of Unicode is a digit, can't be seen, or parts the digits 
     }
   }
 }
+
+test "every Chinese numeral and every letter is kept, and isn't run into a neighbor" {
+  gap = each(" ", "，", "和", "😀")
+  numerals = "〇零一二三四五六七八九十百千万亿两俩仨半幺廿卅壹贰叁肆伍陆柒捌玖拾佰仟萬億兩倆貳參陸"
+  for c in "{numerals}abcdefghijklmnopqrstuvwxyzéαд".chars {
+    expect measures("有{c}吗") == "{c}" and measures("{c}{c}") == "{c}{c}"
+    expect measures("{c}{gap}{c}") == "{c} {c}"
+  }
+}
+
+test "the 一 of an everyday word is only left out if it doesn't end a number" {
+  word = each("一下", "一样", "一起", "一直", "一般", "一定", "一共", "一些")
+  expect measures("看{word}") == "" and measures("看{word}一米六") == "一米六"
+  expect measures("二十{word}").starts_with("二十一")
+}
+
+// Splits a text into its numbers and codes, each with any point or sign that comes before a
+// numeral.
+fn read_numbers(text: Str) -> List<Text> {
+  var numbers: List<Text> = [""]
+  chars = text.char_list()
+  for at, c in chars {
+    before = chars[..at].last_where(other => other != ' ') else ','
+    after = chars[at + 1..].first_where(other => other != ' ') else ','
+    is_sign = c is '.' | '-' and after is '1' | '5' | '一' | '十'
+    is_idle_space = c == ' ' and (before is '.' | '-' or after is '.' | '-')
+    if is_sign and before is not '1' | '5' | '一' | '十' { numbers.push("") }
+    if is_sign or c is '1' | '5' | '一' | '十' | 'x' {
+      numbers[numbers.size - 1].push_char(c)
+    } else if not is_idle_space {
+      numbers.push("")
+    }
+  }
+
+  numbers.filter(number => not number.is_empty())
+}
+
+test "short texts have the same measures exactly when they have the same numbers" {
+  var texts: List<Text> = [""]
+  for _ in 0..5 {
+    texts = texts.flat_map(text => "15一十x.-, 好".chars.map(c => "{text}{c}"))
+  }
+
+  var numbers_by_measures = Map<Text, List<Text>>(), measures_by_numbers = Map<List<Text>, Text>()
+  for text in texts {
+    (found, numbers) = (measures(text), read_numbers(text))
+    expect (text, numbers_by_measures.get_or_insert(found, numbers)) == (text, numbers)
+    expect (text, measures_by_numbers.get_or_insert(numbers, found)) == (text, found)
+  }
+}
