@@ -289,7 +289,14 @@ func (l *loan) texts(list []string) C.digest_TextList {
 
 func (l *loan) end() { l.pinner.Unpin() }
 
-func cDuration(d time.Duration) C.digest_Duration { return C.digest_Duration(d.Microseconds()) }
+// cDuration rounds down, so that a negative duration stays negative and is refused.
+func cDuration(d time.Duration) C.digest_Duration {
+	micros := d.Microseconds()
+	if d%time.Microsecond < 0 {
+		micros--
+	}
+	return C.digest_Duration(micros)
+}
 
 func goDuration(d C.digest_Duration) time.Duration { return time.Duration(d) * time.Microsecond }
 

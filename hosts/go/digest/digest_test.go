@@ -166,3 +166,59 @@ func TestCloseDuringCalls(t *testing.T) {
 		wantError(t, <-ended, ErrClosed)
 	}
 }
+
+func TestLessThanAMicrosecondBelowZeroIsRefused(t *testing.T) {
+	d := start(t, settings)
+	ahead := -time.Nanosecond
+	_, err := d.AddComment(Comment{Viewer: "ann", Text: "包邮吗", Lag: &ahead})
+	wantError(t, err, ErrNegativeDuration)
+	_, err = d.Tick(-time.Nanosecond)
+	wantError(t, err, ErrClockWentBack)
+}
+
+// Several goroutines ask the same questions and tick at the same times, while releases are due.
+func TestReleasesAmongConnections(t *testing.T) {
+	d := start(t, settings)
+	var mutex sync.Mutex
+	counted, shown := map[string]int{}, map[string]int{}
+	for round := range 20 {
+		text := fmt.Sprintf("有%d码吗", 30+round)
+		wantOutcome(t, d, Comment{Viewer: "first", Text: text}, Started)
+		counted[text]++
+
+		releases := 0
+		var connections sync.WaitGroup
+		for range 8 {
+			connections.Add(1)
+			go func() {
+				defer connections.Done()
+				for viewer := range 50 {
+					outcome, err := d.AddComment(Comment{Viewer: fmt.Sprint(viewer), Text: text})
+					var release *Release
+					if err == nil && viewer >= 25 {
+						release, err = d.Tick(time.Duration(round) * 10 * time.Second)
+					}
+					if err != nil || outcome == Started {
+						t.Error(outcome, err)
+					}
+
+					mutex.Lock()
+					if outcome == Joined {
+						counted[text]++
+					}
+					if release != nil {
+						releases++
+						shown[release.Text] += release.Count
+					}
+					mutex.Unlock()
+				}
+			}()
+		}
+		connections.Wait()
+
+		// Whoever ticks first has spoken for 26 viewers, and nobody has gone further.
+		if releases != 1 || shown[text] != 27 || counted[text] != 27 {
+			t.Fatalf("%s had %d releases, showing %d of the %d counted", text, releases, shown[text], counted[text])
+		}
+	}
+}
