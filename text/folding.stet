@@ -2,7 +2,7 @@
 // only ever compared, and never shown.
 
 import unicode
-import ./numbers { numbers_in, one_more }
+import ./numbers { ends_in_number, is_in_number, numbers_in, one_more }
 
 const han_numerals = Set.of(
   "零一二三四五六七八九十百千万亿两俩仨半幺廿卅壹贰叁肆伍陆柒捌玖拾佰仟萬億兩倆貳參陸🔟".char_list()
@@ -39,6 +39,16 @@ pub fn fold(text: Str) -> List<Char> {
     }
 
     if is_after_space and folded.last() is some(last) and run_together(last, c) { folded.push(' ') }
+    prove every with_one: Bool {
+      numbers_in(folded, with_one) == numbers_in(plain[..at], with_one)
+    }
+
+    prove every with_one: Bool {
+      if is_in_number(c, with_one) {
+        ends_in_number(folded, with_one) == ends_in_number(plain[..at], with_one)
+      }
+    }
+
     proof one_more(folded, c)
     folded.push(c)
     is_after_space = false

@@ -89,6 +89,5 @@ pub proof fn is_like_itself(pairs: Pairs, percent: Int) {
 proof fn shares_at_most_all(pairs: Pairs, other: Pairs) {
   claim pairs.shared_with(other) <= other.sorted.size
 
-  filter_is(pairs.sorted, pair => other.sorted.has(pair))
   pigeonhole(pairs.sorted.filter(pair => other.sorted.has(pair)), pair => pair, other.sorted)
 }
