@@ -2,7 +2,7 @@
 // only ever compared, and never shown.
 
 import unicode
-import ./numbers { ends_in_number, is_in_number, numbers_in, one_more }
+import ./numbers { keeps_numbers, next_char, numbers_in }
 
 const han_numerals = Set.of(
   "零一二三四五六七八九十百千万亿两俩仨半幺廿卅壹贰叁肆伍陆柒捌玖拾佰仟萬億兩倆貳參陸🔟".char_list()
@@ -12,26 +12,17 @@ const han_numerals = Set.of(
 // space is kept where two numbers or spelled words would run together, so "1 5" isn't read as 15.
 pub fn fold(text: Str) -> List<Char> {
   // Dropping the spaces neither loses a number nor joins two.
-  claim every with_one: Bool {
-    numbers_in(result, with_one) == numbers_in(as_read(text), with_one)
-  }
+  claim numbers_in(result, false) == numbers_in(as_read(text), false)
+  claim numbers_in(result, true) == numbers_in(as_read(text), true)
 
   plain = plain_chars(text)
   var folded = List<Char>(), is_after_space = false
   for at, c in plain {
-    invariant every with_one: Bool {
-      numbers_in(folded, with_one) == numbers_in(plain[..at], with_one)
-    }
+    invariant keeps_numbers(folded, plain[..at], not is_after_space, false)
+    invariant keeps_numbers(folded, plain[..at], not is_after_space, true)
 
-    invariant if is_after_space {
-      at > 0 and plain[at - 1].is_space()
-    } else {
-      folded.last() == plain[..at].last()
-    }
-
-    prove plain[..at + 1] == plain[..at] + [c]
-    proof one_more(plain[..at], c)
-    proof one_more(folded, ' ')
+    proof next_char(folded, plain, at, not is_after_space, false)
+    proof next_char(folded, plain, at, not is_after_space, true)
     proof space_is_no_number(c)
     if c.is_space() {
       is_after_space = true
@@ -39,17 +30,6 @@ pub fn fold(text: Str) -> List<Char> {
     }
 
     if is_after_space and folded.last() is some(last) and run_together(last, c) { folded.push(' ') }
-    prove every with_one: Bool {
-      numbers_in(folded, with_one) == numbers_in(plain[..at], with_one)
-    }
-
-    prove every with_one: Bool {
-      if is_in_number(c, with_one) {
-        ends_in_number(folded, with_one) == ends_in_number(plain[..at], with_one)
-      }
-    }
-
-    proof one_more(folded, c)
     folded.push(c)
     is_after_space = false
   }

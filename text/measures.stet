@@ -5,7 +5,7 @@
 // letters, since in Chinese chat those are mostly sizes, units and models.
 
 import ./folding { as_read, fold, is_alphabetic, is_numeral, is_wording, run_together }
-import ./numbers { ends_in_number, is_in_number, numbers_in, one_more }
+import ./numbers { is_in_number, keeps_numbers, next_char, numbers_in, one_more }
 import ./phrases { Phrases }
 
 // These tell sizes apart wherever they stand, as in 大码, 均码 and 加长.
@@ -58,31 +58,22 @@ pub fn measures_in(text: [Char], shop_size_words: Phrases) -> List<Char> {
   for at, c in text {
     invariant measures.filter(Char.is_digit) == text[..at].filter(Char.is_digit)
     invariant measure_end <= at
-    invariant if at == measure_end { measures.last() == text[..at].last() }
     invariant keeps_numbers(measures, text[..at], at == measure_end, false)
     invariant has_everyday_one(text) or keeps_numbers(measures, text[..at], at == measure_end, true)
 
-    prove not is_in_number(' ', true) and not is_in_number('过', true)
-    prove text[..at + 1] == text[..at] + [c]
-    proof one_more(text[..at], c)
-    proof one_more(measures, ' ')
+    proof next_char(measures, text, at, at == measure_end, false)
+    proof next_char(measures, text, at, at == measure_end, true)
     rest = text[at..]
     size_word = max(size_words.longest_prefix(rest), shop_size_words.longest_prefix(rest))
     size_word_end = max(size_word_end, at + size_word)
     qualifier_end = max(qualifier_end, at + qualifier_size_at(text, at))
     if c.is_digit() or at < size_word_end or is_measure_at(text, at, may_be_unit) {
       if at > measure_end and needs_gap(measures, c) { measures.push(' ') }
-      prove numbers_in(measures, false) == numbers_in(text[..at], false)
-      prove if is_in_number(c, false) {
-        ends_in_number(measures, false) == ends_in_number(text[..at], false)
-      }
-
-      proof one_more(measures, c)
       measures.push(c)
       measure_end = at + 1
       may_be_unit = true
     } else if at < qualifier_end {
-      prove not is_in_number(c, false)
+      prove not is_in_number('过', true) and not is_in_number(c, not has_everyday_one(text))
       proof one_more(measures, if c == '過' { '过' } else { c })
       measures.push(if c == '過' { '过' } else { c })  // 超過 is the same word as 超过.
       may_be_unit = false  // A qualifier has no unit, so 男款 is the same size as 男码.
@@ -92,13 +83,6 @@ pub fn measures_in(text: [Char], shop_size_words: Phrases) -> List<Char> {
   }
 
   measures
-}
-
-// Whether the measures have the numbers of the text so far, and have just taken any that it ends
-// in.
-spec fn keeps_numbers(measures: [Char], done: [Char], took_last: Bool, with_one: Bool) -> Bool {
-  numbers_in(measures, with_one) == numbers_in(done, with_one)
-    and (took_last or not ends_in_number(done, with_one))
 }
 
 // Two comments that could be merged have the same numbers, as their viewers typed them.

@@ -8,7 +8,7 @@ pub spec fn is_in_number(c: Char, with_one: Bool) -> Bool {
   (is_numeral(c) or is_alphabetic(c)) and (with_one or c != '一')
 }
 
-pub spec fn ends_in_number(text: [Char], with_one: Bool) -> Bool {
+spec fn ends_in_number(text: [Char], with_one: Bool) -> Bool {
   text.size > 0 and is_in_number(text[text.size - 1], with_one)
 }
 
@@ -19,6 +19,40 @@ pub spec fn numbers_in(text: [Char], with_one: Bool) -> [Char] {
   before = text[..text.size - 1]
   if not is_in_number(last, with_one) { return numbers_in(before, with_one) }
   numbers_in(before, with_one) + if ends_in_number(before, with_one) { [last] } else { [' ', last] }
+}
+
+// Whether what a loop has kept has the numbers of the text that it has done. `is_touching` says
+// that it kept the last character, which it has to if that's part of a number.
+pub spec fn keeps_numbers(kept: [Char], done: [Char], is_touching: Bool, with_one: Bool) -> Bool {
+  numbers_in(kept, with_one) == numbers_in(done, with_one)
+    and if is_touching {
+      ends_in_number(kept, with_one) == ends_in_number(done, with_one)
+    } else {
+      not ends_in_number(done, with_one)
+    }
+}
+
+// What such a loop may do with the character at `at`. It may keep it, after a space if it would
+// join a number that it didn't touch. If it's no part of a number, it may drop it.
+pub proof fn next_char(kept: [Char], text: [Char], at: Int, is_touching: Bool, with_one: Bool) {
+  require 0 <= at < text.size
+
+  spec c = text[at]
+  spec done = text[..at + 1]
+  spec holds = keeps_numbers(kept, text[..at], is_touching, with_one)
+  spec would_join = ends_in_number(kept, with_one) and is_in_number(c, with_one)
+  claim if holds and (is_touching or not would_join) {
+    keeps_numbers(kept + [c], done, true, with_one)
+  }
+
+  claim if holds and not is_touching { keeps_numbers(kept + [' '] + [c], done, true, with_one) }
+  claim if holds and not is_in_number(c, with_one) { keeps_numbers(kept, done, false, with_one) }
+
+  prove done == text[..at] + [c] and not is_in_number(' ', with_one)
+  one_more(text[..at], c)
+  one_more(kept, c)
+  one_more(kept, ' ')
+  one_more(kept + [' '], c)
 }
 
 pub proof fn one_more(text: [Char], c: Char) {
