@@ -84,3 +84,41 @@ test "who a size is for, and which side of a number, are told apart in any sente
 
   for at, size in sizes { expect not sizes[..at].has(size) }
 }
+
+// The lists below are written out again, so that a word can't leave the library's unnoticed.
+
+test "each word for a size is found with any label, and no everyday word hides it" {
+  sizes = "大 中 小 均 长 長 短 宽 寬 窄 高 厚 薄 深 双 雙 加大 加加 加肥 特大 特特 特小 特长 超大 超超 超小 超长 "
+    + "加长 最大 最小 迷你 标准 单人 欧码 美码 英码 日码 国码 体重 胸围 腰围 臀围 头围 肩宽 衣长 袖长 裤长 "
+    + "裙长 脚长 直径 容量"
+  for size in sizes.words() {
+    for label in "号 號 款 版 杯 瓶 包 份 盒 袋".words() {
+      expect measures("有{size}{label}吗") == "{size}{label}"
+    }
+
+    expect measures("有{size}码吗") == size and measures("有{size}的吗") == size
+  }
+}
+
+test "each unit is found after a number, even past 码, and nowhere else" {
+  units = "公市毫厘分英平立方米寸吋尺斤克吨磅盎司升度瓦安伏匹核号號段代款版档层人个個件只支条條对套包袋盒箱瓶罐"
+    + "桶杯碗份片粒颗张卷提抽岁歲年月周天日时点點秒期元块塊毛角折倍成多来几以之上下内到至%‰°+"
+  label = each("", "码", "碼")
+  for unit in units.chars {
+    // + is also a sign, so it's kept apart from a number that it doesn't touch.
+    gap = if unit == '+' and label != "" { " " } else { "" }
+    expect measures("3{label}{unit}吗") == "3{gap}{unit}" and measures("3的{unit}吗") == "3"
+  }
+}
+
+test "each sign is found before a number, and each joiner only between two" {
+  for sign in ".-−+<>≤≥$¥€£负".chars { expect measures("是{sign}5吗") == "{sign}5" }
+  for joiner in "。·–—~〜/\u{2044}:*×".chars {
+    expect measures("1{joiner}5") == "1{joiner}5" and measures("是{joiner}5{joiner}吗") == "5"
+  }
+}
+
+test "a size word that starts inside a shop's longer one doesn't cut it short" {
+  found = measures_in(folding.fold("有新标准礼盒吗"), known("新标准礼盒"))
+  expect found == "新标准礼盒".char_list()
+}

@@ -24,3 +24,16 @@ test "a wording of one character, or only of fillers, is like itself and no othe
 test "likeness is the same both ways, and from 0 to 100" (a: Text, b: Text) {
   expect likeness(a, b) == likeness(b, a) and 0 <= likeness(a, b) <= 100
 }
+
+test "no two pairs of characters are taken for the same pair" {
+  no_fillers = Phrases.of([]) else panic("none is blank")
+  var seen = Set<Pair>()
+  for code in 0..0x40000 by 64 {
+    second = Char.of(u32(code)) else continue
+    if not folding.is_wording(second) { continue }
+    for first in "一丁丂七".chars {
+      expect Pairs.of([first, second], no_fillers).sorted is [pair] and not seen.has(pair)
+      seen.extend(Pairs.of([first, second], no_fillers).sorted)
+    }
+  }
+}

@@ -13,3 +13,22 @@ test "overlapping phrases cover all their characters" {
 }
 
 expect Phrases.of(["吗", each("", " ", "\u{200b}")]) is none
+
+test "phrases are found wherever a plain search finds them" {
+  words: List<Text> = ["哈", "好", "哈哈", "哈好", "好哈好", "哈好哈哈"]
+  listed = [words[each(0..6)], words[each(0..6)], words[each(0..6)]]
+  phrases = Phrases.of(listed) else panic("none is blank")
+  for number in 0..32 {
+    text = List.filled_by(5, bit => if (number >> bit) % 2 == 0 { '哈' } else { '好' })
+    var covered = List.filled(text.size, false), longest = 0
+    for start in 0..text.size {
+      for end in start + 1..=text.size {
+        if not listed.any(word => word.char_list() == text[start..end]) { continue }
+        for at in start..end { covered[at] = true }
+        if start == 0 { longest = end }
+      }
+    }
+
+    expect phrases.cover(text) == covered and phrases.longest_prefix(text) == longest
+  }
+}
