@@ -4,6 +4,9 @@
 - **May a viewer who asks again much later count again?** The spec says that a repeat counts once, and
   gives no time. We chose never: once a viewer was counted in a question that was shown, their repeats
   about that product are ignored for the rest of the show.
+- **Is a viewer's rewording a repeat, if it's like their own comment but not like its group's first?**
+  We chose no, since only the first is compared. Someone who joined 什么时候发货 with 啥时候发货, and
+  then writes 啥时候发货呀, starts a second group. The same text again is always a repeat.
 - **Should questions about a product that has left the screen still be shown?** We chose yes, with
   their own product's id, since viewers who watch behind are still asking about it.
 - **Are 120 and 一百二十 the same number?** We chose no. Numbers are compared as written, because a
@@ -36,10 +39,13 @@
 - A new pace counts from the last release.
 - A tick that's earlier than the last, a negative lag and text that isn't UTF-8 are refused, and
   change nothing. A tick far in the future is believed, so pass a monotonic time.
+- Times are rounded down to whole microseconds before they're compared.
 - Sizes and numbers have to come in the same order, with the same units and labels, so 120斤 isn't
   merged with a bare 120. The exception is 码: 39码 is the same as 39.
 - 男, 女, 童 and 成人 have their place in that order, so 男码42 isn't merged with 42男码. They take no
   unit of their own, so 男款, 男码 and 男士 are the same size.
 - Common words that only look like a number or a size, such as 一下 and 大家, don't count as one.
+- A number inside a cheer or a filler still counts as one, so 666多少钱 isn't merged with 多少钱.
+- The digits inside a squared character don't join those beside it, so 2㏠ isn't 21日.
 - Traditional and simplified characters are different characters, so cues should list both if needed.
   The exception is 超過 before a number.

@@ -432,7 +432,6 @@ export fn Digest.tick(edit self, now: Duration) -> Release? fails Problem {
   id = try @board.best_waiting(now)
   spec best = @board.groups[id]
   prove identical((old @board.groups).get(id), some(best)) and is_live(best, now, @board.rules)
-
   prove is_best(old @board, id, now)
 
   @pacer.record_release(now)
