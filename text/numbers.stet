@@ -49,9 +49,6 @@ pub proof fn next_char(kept: [Char], text: [Char], at: Int, is_touching: Bool, w
   claim if holds and not is_in_number(c, with_one) { keeps_numbers(kept, done, false, with_one) }
 
   prove done == text[..at] + [c] and not is_in_number(' ', with_one)
-  one_more(text[..at], c)
-  one_more(kept, c)
-  one_more(kept, ' ')
   one_more(kept + [' '], c)
 }
 
