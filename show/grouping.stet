@@ -228,6 +228,16 @@ pub fn Board.place(
     }
   }
 
+  // Nobody but its viewer is added to a count.
+  claim every id, group in @groups {
+    every viewer in group.viewers {
+      (viewer == asked.viewer and group.first.topic == asked.topic)
+        or (was.groups.has(id)
+          and was.groups[id].viewers.has(viewer)
+          and was.groups[id].first.topic == group.first.topic)
+    }
+  }
+
   matching = @matching(question)
 
   // Every match is checked, since the group that counted this viewer may no longer be the closest.
