@@ -59,6 +59,12 @@ test "under and over a Chinese numeral stay apart" {
   expect ask_all(edit show, texts) == [:started, :started]
 }
 
+test "not over a number stays apart from over it" {
+  var show = Digest.new(settings)
+  texts = ["超过120斤可以穿吗", "不超过120斤可以穿吗", "少于120斤可以穿吗", "多于120斤可以穿吗"]
+  expect ask_all(edit show, texts) == [:started, :started, :started, :started]
+}
+
 test "addressing the host as 美女 names no size" {
   var show = Digest.new(settings)
   expect ask_all(edit show, ["什么时候发货", "美女什么时候发货"]) == [:started, :joined]
