@@ -132,3 +132,47 @@ test "questions are grouped, or are repeats, exactly when they mean the same siz
     asked.add(meaning)
   }
 }
+
+// Whether a second viewer's question joins the first's, at a likeness that any shared pair meets.
+fn is_merged(first: Str, second: Str) -> Bool {
+  var show = Digest.new(Settings { ..settings, tuning: Tuning { min_likeness: 1 } })
+  outcomes = ask_all(edit show, ["{first}可以吗", "{second}可以吗"])
+  expect outcomes is [:started, :started | :joined]
+  outcomes[1] == :joined
+}
+
+fn expect_apart_if_meanings_differ(parts: [Part]) {
+  for at, late in parts {
+    for early in parts[..at] {
+      if early.meaning == late.meaning { continue }
+      expect (early.text, late.text, is_merged(early.text, late.text))
+        == (early.text, late.text, false)
+    }
+  }
+}
+
+fn denials_of(words: [Str]) -> List<Text> {
+  "不 没 没有 未 别 不能 不要 不会 不可 不可以 不得".words()
+    .list()
+    .flat_map(denial => words.map(word => "{denial}{word}"))
+}
+
+test "words for different sides of a number are never merged" {
+  number = each("120斤", "三岁", "¥100")
+  over = ["超过", "超過", "大于", "高于", "多于"]
+  under = ["小于", "低于", "少于"]
+  sides = spellings("just", [""])
+    + spellings("over", over)
+    + spellings("over", ["有没有超过", "能不能超过", "会不会超过", "可不可以超过", "是不是超过"])
+    + spellings("at most", ["只要不要超过", "可能不会超过"])
+    + spellings("under", under)
+    + spellings("under", ["不到", "不足", "不满", "未满"])
+    + denials_of(over).map(text => Part { text, meaning: "at most" })
+    + denials_of(under).map(text => Part { text, meaning: "at least" })
+  expect_apart_if_meanings_differ(sides.map(side => Part { ..side, text: side.text + number }))
+}
+
+test "a denial or a comparison with no number after it is ordinary wording" {
+  expect is_merged("", each("不超过预算", "没有", "不能", "低于别家", "不满意", "库存不足"))
+  expect is_merged("39", each("没有39", "不要39"))
+}
