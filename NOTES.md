@@ -42,6 +42,8 @@
 - Times are rounded down to whole microseconds before they're compared.
 - Sizes and numbers have to come in the same order, with the same units and labels, so 120斤 isn't
   merged with a bare 120. The exception is 码: 39码 is the same as 39.
+- Words for a side of a number are compared as written, so 不超过120 isn't merged with 没超过120, nor
+  超过120 with 大于120 or 有没有超过120.
 - 男, 女, 童 and 成人 have their place in that order, so 男码42 isn't merged with 42男码. They take no
   unit of their own, so 男款, 男码 and 男士 are the same size.
 - Common words that only look like a number or a size, such as 一下 and 大家, don't count as one.

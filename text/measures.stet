@@ -20,7 +20,12 @@ const size_words = known(
 const wearer_words = known("男 女 童 成人")
 
 // These say which side of a number is meant. They only count straight before one, as in 不到120斤.
-const bound_words = known("不到 超过 超過")
+const bound_words = known("不到 不足 不满 未满 超过 超過 大于 小于 高于 低于 多于 少于")
+
+// These count straight before a bound word, since they turn it around, as in 不超过120斤. Those
+// such as 有没有 are listed whole, so that they aren't taken for the denial that they end with.
+const denial_words =
+  known("不 没 没有 未 别 不能 不要 不会 不可 不可以 不得 有没有 能不能 会不会 可不可以")
 
 // These count after a number, a size or each other, as in 120公斤 and 大杯. 码 isn't one,
 // since it only means "size", and 39码 is the same as 39.
@@ -115,15 +120,23 @@ fn is_measure_at(text: [Char], at: Int, may_be_unit: Bool) -> Bool {
   is_sign and text.get(at + 1) is some(next) and is_numeral(next)
 }
 
-// Returns the size of the qualifier (a wearer word or a bound word) that starts here, or else 0.
+// Returns the size of the qualifier that starts here, or else 0. That's a wearer word, a bound word
+// or the denial of one.
 fn qualifier_size_at(text: [Char], at: Int) -> Size {
   require 0 <= at < text.size
 
   if at > 0 and text[at - 1] == '美' and text[at] == '女' { return 0 }  // This addresses the host.
   rest = text[at..]
-  bound = bound_words.longest_prefix(rest)
-  if bound > 0 and starts_with_number(rest[bound..]) { return bound }
+  if bound_size(rest) > 0 { return bound_size(rest) }
+  denial = denial_words.longest_prefix(rest)
+  if denial > 0 and bound_size(rest[denial..]) > 0 { return denial }
   wearer_words.longest_prefix(rest)
+}
+
+// Returns the size of the bound word that the text starts with, or 0 if no number follows one.
+fn bound_size(text: [Char]) -> Size {
+  size = bound_words.longest_prefix(text)
+  if size > 0 and starts_with_number(text[size..]) { size } else { 0 }
 }
 
 fn starts_with_number(text: [Char]) -> Bool {
