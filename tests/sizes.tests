@@ -65,6 +65,15 @@ test "not over a number stays apart from over it" {
   expect ask_all(edit show, texts) == [:started, :started, :started, :started]
 }
 
+test "a number keeps all of its signs" {
+  var show = Digest.new(settings)
+  texts = [
+    ">=120斤可以穿吗", "<=120斤可以穿吗", ">¥100包邮吗", "<¥100包邮吗", "是十块钱吗",
+    "是几十块钱吗",
+  ]
+  expect ask_all(edit show, texts) == [:started, :started, :started, :started, :started, :started]
+}
+
 test "addressing the host as 美女 names no size" {
   var show = Digest.new(settings)
   expect ask_all(edit show, ["什么时候发货", "美女什么时候发货"]) == [:started, :joined]
