@@ -51,17 +51,19 @@ test "the 一 of an everyday word is only left out if it doesn't end a number" {
   expect measures("二十{word}").starts_with("二十一")
 }
 
-// Splits a text into its numbers and codes, each with any point or sign that comes before a
+// Splits a text into its numbers and codes, each with any point and sign that come before a
 // numeral.
 fn read_numbers(text: Str) -> List<Text> {
   var numbers: List<Text> = [""]
   chars = text.char_list()
   for at, c in chars {
     before = chars[..at].last_where(other => other != ' ') else ','
-    after = chars[at + 1..].first_where(other => other != ' ') else ','
-    is_sign = c is '.' | '-' and after is '1' | '5' | '一' | '十'
+    following = chars[at + 1..].filter(other => other != ' ') + [',', ',']
+    after = following[0]
+    has_both = (c, after) is ('-', '.') | ('.', '-')
+    is_sign = c is '.' | '-' and following[if has_both { 1 } else { 0 }] is '1' | '5' | '一' | '十'
     is_idle_space = c == ' ' and (before is '.' | '-' or after is '.' | '-')
-    if is_sign and before is not '1' | '5' | '一' | '十' { numbers.push("") }
+    if is_sign and before is not '1' | '5' | '一' | '十' | '.' | '-' { numbers.push("") }
     if is_sign or c is '1' | '5' | '一' | '十' | 'x' {
       numbers[numbers.size - 1].push_char(c)
     } else if not is_idle_space {

@@ -185,3 +185,31 @@ test "a denial or a comparison with no number after it is ordinary wording" {
   expect is_merged("", each("不超过预算", "没有", "不能", "低于别家", "不满意", "库存不足"))
   expect is_merged("39", each("没有39", "不要39"))
 }
+
+// Returns every way to write these parts in this order, with each part chosen or left out.
+fn every_prefix(parts: [Str]) -> List<Text> {
+  var prefixes: List<Text> = [""]
+  for choices in parts {
+    prefixes += prefixes.flat_map(start => choices.words().map(choice => "{start}{choice}"))
+  }
+
+  prefixes
+}
+
+test "numbers that differ in any of their signs are never merged" {
+  (parts, number) = each(
+    (["< > <= >= ≤ ≥ ≦ ≧", "- +", "¥ $", "."], "5"),
+    (["不到 超过", "¥ $", "- +", "."], "5"),
+    (["< >", "负", "几"], "十"),
+  )
+
+  // Two spellings of one comparison may merge or not.
+  expect_apart_if_meanings_differ(every_prefix(parts).map(prefix => Part {
+    text: prefix + number,
+    meaning: prefix.replace("≦", "≤").replace("<=", "≤").replace("≧", "≥").replace(">=", "≥"),
+  }))
+}
+
+test "punctuation before a number isn't taken for more signs" {
+  expect is_merged("身高160", "身高=160") and is_merged("嗯..39", "嗯......39")
+}
