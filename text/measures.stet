@@ -37,8 +37,8 @@ const unit_chars = Set.of(
   ].join("").char_list()
 )
 
-// These count straight before a number, as in .5, -5 and $20.
-const sign_chars = Set.of(".-−+<>≤≥$¥€£负".char_list())
+// These count before a number, alone or together, as in .5, -5, >$20 and 几十.
+const sign_chars = Set.of(".-−+<>≤≥≦≧$¥€£负几".char_list())
 
 // These count between two numbers, as in 1/2 and 200*230, and are punctuation anywhere else.
 const joiner_chars = Set.of("。·–—~〜/\u{2044}:*×".char_list())
@@ -73,7 +73,7 @@ pub fn measures_in(text: [Char], shop_size_words: Phrases) -> List<Char> {
     size_word_end = max(size_word_end, at + size_word)
     qualifier_end = max(qualifier_end, at + qualifier_size_at(text, at))
     if c.is_digit() or at < size_word_end or is_measure_at(text, at, may_be_unit) {
-      if at > measure_end and needs_gap(measures, c) { measures.push(' ') }
+      if at > measure_end and needs_gap(measures, text, at) { measures.push(' ') }
       measures.push(c)
       measure_end = at + 1
       may_be_unit = true
@@ -116,8 +116,8 @@ fn is_measure_at(text: [Char], at: Int, may_be_unit: Bool) -> Bool {
   if everyday_words.longest_prefix(text[at..]) > 0 { return false }
   if is_numeral(c) or size_chars.has(c) { return true }
   if may_be_unit and unit_chars.has(c) { return true }
-  is_sign = sign_chars.has(c) or (is_after_number and joiner_chars.has(c))
-  is_sign and text.get(at + 1) is some(next) and is_numeral(next)
+  if is_sign_at(text, at) { return is_number_at(text, at) }
+  is_after_number and joiner_chars.has(c) and text.get(at + 1) is some(next) and is_numeral(next)
 }
 
 // Returns the size of the qualifier that starts here, or else 0. That's a wearer word, a bound word
@@ -136,19 +136,38 @@ fn qualifier_size_at(text: [Char], at: Int) -> Size {
 // Returns the size of the bound word that the text starts with, or 0 if no number follows one.
 fn bound_size(text: [Char]) -> Size {
   size = bound_words.longest_prefix(text)
-  if size > 0 and starts_with_number(text[size..]) { size } else { 0 }
+  if size > 0 and is_number_at(text, size) { size } else { 0 }
 }
 
-fn starts_with_number(text: [Char]) -> Bool {
-  unsigned = if text.first() is some(sign) and sign_chars.has(sign) { text[1..] } else { text }
-  first = unsigned.first() else return false
-  is_numeral(first) and everyday_words.longest_prefix(unsigned) == 0
+// Whether a number starts here, with or without signs. No number has the same sign twice, so a row
+// of dots or dashes is punctuation up to its last.
+fn is_number_at(text: [Char], start: Int) -> Bool {
+  require 0 <= start <= text.size
+
+  for at in start..text.size {
+    if not is_sign_at(text, at) {
+      return is_numeral(text[at]) and everyday_words.longest_prefix(text[at..]) == 0
+    }
+
+    if text[start..at].has(text[at]) { return false }
+  }
+
+  false
+}
+
+// An = is only a sign as the end of <= or >=, so 身高=160 is the same as 身高160.
+fn is_sign_at(text: [Char], at: Int) -> Bool {
+  require 0 <= at < text.size
+
+  sign_chars.has(text[at]) or (text[at] == '=' and at > 0 and text[at - 1] is '<' | '>')
 }
 
 // Whether a character would change the number before it, if the text between them were left out.
-fn needs_gap(measures: [Char], c: Char) -> Bool {
+fn needs_gap(measures: [Char], text: [Char], at: Int) -> Bool {
+  require 0 <= at < text.size
+
   last = measures.last() else return false
-  run_together(last, c) or (is_numeral(last) and sign_chars.has(c))
+  run_together(last, text[at]) or (is_numeral(last) and is_number_at(text, at))
 }
 
 fn known(words: Str) -> Phrases {

@@ -105,14 +105,12 @@ test "each unit is found after a number, even past 码, and nowhere else" {
     + "桶杯碗份片粒颗张卷提抽岁歲年月周天日时点點秒期元块塊毛角折倍成多来几以之上下内到至%‰°+"
   label = each("", "码", "碼")
   for unit in units.chars {
-    // + is also a sign, so it's kept apart from a number that it doesn't touch.
-    gap = if unit == '+' and label != "" { " " } else { "" }
-    expect measures("3{label}{unit}吗") == "3{gap}{unit}" and measures("3的{unit}吗") == "3"
+    expect measures("3{label}{unit}吗") == "3{unit}" and measures("3的{unit}吗") == "3"
   }
 }
 
 test "each sign is found before a number, and each joiner only between two" {
-  for sign in ".-−+<>≤≥$¥€£负".chars { expect measures("是{sign}5吗") == "{sign}5" }
+  for sign in ".-−+<>≤≥≦≧$¥€£负几".chars { expect measures("是{sign}5吗") == "{sign}5" }
   for joiner in "。·–—~〜/\u{2044}:*×".chars {
     expect measures("1{joiner}5") == "1{joiner}5" and measures("是{joiner}5{joiner}吗") == "5"
   }
