@@ -74,6 +74,12 @@ test "a number keeps all of its signs" {
   expect ask_all(edit show, texts) == [:started, :started, :started, :started, :started, :started]
 }
 
+test "a 一 that may end a number or start a word doesn't merge two heights" {
+  var show = Digest.new(settings)
+  texts = ["一米七一穿什么码", "一米七一般穿什么码", "宝宝一米下单什么码", "宝宝一米一下单什么码"]
+  expect ask_all(edit show, texts) == [:started, :started, :started, :started]
+}
+
 test "addressing the host as 美女 names no size" {
   var show = Digest.new(settings)
   expect ask_all(edit show, ["什么时候发货", "美女什么时候发货"]) == [:started, :joined]
