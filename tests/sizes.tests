@@ -219,3 +219,21 @@ test "numbers that differ in any of their signs are never merged" {
 test "punctuation before a number isn't taken for more signs" {
   expect is_merged("身高160", "身高=160") and is_merged("嗯..39", "嗯......39")
 }
+
+// Chinese has no spaces, so a number can run into the word after it. Here the same characters can
+// be a number and then 一般, or a number that ends in 一 and then another word.
+test "different numbers are never merged, whatever word follows them" {
+  start = each("二十", "一米七", "一米", "1米", "九块", "二尺", "三点", "第")
+  words = ["", "的", "下单", "一下", "一样", "一起", "一直", "一般", "一定", "一共", "一些"]
+  for word in words {
+    for other in words {
+      (with_one, without) = ("{start}一{word}", "{start}{other}")
+      expect (with_one, without, is_merged(with_one, without)) == (with_one, without, false)
+    }
+  }
+}
+
+test "a number that ends in 一 is the same before 下单" {
+  number = each("双十一", "一米一", "第一")
+  expect is_merged(number, "{number}下单")
+}
