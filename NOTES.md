@@ -47,6 +47,8 @@
 - 男, 女, 童 and 成人 have their place in that order, so 男码42 isn't merged with 42男码. They take no
   unit of their own, so 男款, 男码 and 男士 are the same size.
 - Common words that only look like a number or a size, such as 一下 and 大家, don't count as one.
+  Where the 一 could also end a number, the whole word counts, so 一米七一般 is merged with neither
+  一米七 nor 一米七一. Before 下单 it does end the number.
 - A number inside a cheer or a filler still counts as one, so 666多少钱 isn't merged with 多少钱.
 - The digits inside a squared character don't join those beside it, so 2㏠ isn't 21日.
 - Traditional and simplified characters are different characters, so cues should list both if needed.

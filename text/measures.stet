@@ -37,6 +37,9 @@ const unit_chars = Set.of(
   ].join("").char_list()
 )
 
+// A number can go on after these units, as in 一米一 and 九块一.
+const inner_unit_chars = Set.of("米尺寸斤元块塊毛角点點".char_list())
+
 // These count before a number, alone or together, as in .5, -5, >$20 and 几十.
 const sign_chars = Set.of(".-−+<>≤≥≦≧$¥€£负几".char_list())
 
@@ -111,13 +114,35 @@ fn is_measure_at(text: [Char], at: Int, may_be_unit: Bool) -> Bool {
   require 0 <= at < text.size
 
   c = text[at]
-  is_after_number = at > 0 and is_numeral(text[at - 1])
-  if is_alphabetic(c) or (is_numeral(c) and (c != '一' or is_after_number)) { return true }
+  if is_alphabetic(c) or (is_numeral(c) and (c != '一' or may_be_in_number(text, at))) {
+    return true
+  }
+
   if everyday_words.longest_prefix(text[at..]) > 0 { return false }
-  if is_numeral(c) or size_chars.has(c) { return true }
+  if is_numeral(c) or size_chars.has(c) or (at > 0 and is_one_in_doubt(text, at - 1)) {
+    return true
+  }
+
   if may_be_unit and unit_chars.has(c) { return true }
   if is_sign_at(text, at) { return is_number_at(text, at) }
+  is_after_number = at > 0 and is_numeral(text[at - 1])
   is_after_number and joiner_chars.has(c) and text.get(at + 1) is some(next) and is_numeral(next)
+}
+
+// Whether a numeral here would be the rest of a number that has begun, as in 十一, 一米一 and 第一.
+fn may_be_in_number(text: [Char], at: Int) -> Bool {
+  require 0 <= at < text.size
+
+  (at > 0 and (is_numeral(text[at - 1]) or text[at - 1] == '第'))
+    or (at > 1 and is_numeral(text[at - 2]) and inner_unit_chars.has(text[at - 1]))
+}
+
+// Whether this is a 一 that could either end a number or start an everyday word. The whole word is
+// then kept, so that 一米七一般 is merged with neither 一米七 nor 一米七一.
+fn is_one_in_doubt(text: [Char], at: Int) -> Bool {
+  require 0 <= at < text.size
+
+  text[at] == '一' and may_be_in_number(text, at) and everyday_words.longest_prefix(text[at..]) > 0
 }
 
 // Returns the size of the qualifier that starts here, or else 0. That's a wearer word, a bound word
