@@ -80,6 +80,12 @@ test "a 一 that may end a number or start a word doesn't merge two heights" {
   expect ask_all(edit show, texts) == [:started, :started, :started, :started]
 }
 
+test "sizes in traditional characters stay apart" {
+  var show = Digest.new(Settings { ..settings, question_cues: ["嗎"] })
+  texts = ["美碼8還有貨嗎", "英碼8還有貨嗎", "胸圍90可以穿嗎", "腰圍90可以穿嗎"]
+  expect ask_all(edit show, texts) == [:started, :started, :started, :started]
+}
+
 test "addressing the host as 美女 names no size" {
   var show = Digest.new(settings)
   expect ask_all(edit show, ["什么时候发货", "美女什么时候发货"]) == [:started, :joined]
