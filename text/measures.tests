@@ -87,11 +87,15 @@ test "who a size is for, and which side of a number, are told apart in any sente
 
 // The lists below are written out again, so that a word can't leave the library's unnoticed.
 
+const listed_sizes = "大 中 小 均 长 長 短 宽 寬 窄 高 厚 薄 深 双 雙 加大 加加 加肥 特大 特特 特小 特长 超大 超超 超小 超长 "
+  + "加长 最大 最小 迷你 标准 单人 欧码 美码 英码 日码 国码 体重 胸围 腰围 臀围 头围 肩宽 衣长 袖长 裤长 "
+  + "裙长 脚长 直径 容量"
+
+const listed_units = "公市毫厘分英平立方米寸吋尺斤克吨磅盎司升度瓦安伏匹核号號段代款版档层人个個件只支条條对套包袋盒箱瓶罐"
+  + "桶杯碗份片粒颗张卷提抽岁歲年月周天日时点點秒期元块塊毛角折倍成多来几以之上下内到至%‰°+"
+
 test "each word for a size is found with any label, and no everyday word hides it" {
-  sizes = "大 中 小 均 长 長 短 宽 寬 窄 高 厚 薄 深 双 雙 加大 加加 加肥 特大 特特 特小 特长 超大 超超 超小 超长 "
-    + "加长 最大 最小 迷你 标准 单人 欧码 美码 英码 日码 国码 体重 胸围 腰围 臀围 头围 肩宽 衣长 袖长 裤长 "
-    + "裙长 脚长 直径 容量"
-  for size in sizes.words() {
+  for size in listed_sizes.words() {
     for label in "号 號 款 版 杯 瓶 包 份 盒 袋".words() {
       expect measures("有{size}{label}吗") == "{size}{label}"
     }
@@ -101,10 +105,8 @@ test "each word for a size is found with any label, and no everyday word hides i
 }
 
 test "each unit is found after a number, even past 码, and nowhere else" {
-  units = "公市毫厘分英平立方米寸吋尺斤克吨磅盎司升度瓦安伏匹核号號段代款版档层人个個件只支条條对套包袋盒箱瓶罐"
-    + "桶杯碗份片粒颗张卷提抽岁歲年月周天日时点點秒期元块塊毛角折倍成多来几以之上下内到至%‰°+"
   label = each("", "码", "碼")
-  for unit in units.chars {
+  for unit in listed_units.chars {
     expect measures("3{label}{unit}吗") == "3{unit}" and measures("3的{unit}吗") == "3"
   }
 }
@@ -119,4 +121,34 @@ test "each sign is found before a number, and each joiner only between two" {
 test "a size word that starts inside a shop's longer one doesn't cut it short" {
   found = measures_in(folding.fold("有新标准礼盒吗"), known("新标准礼盒"))
   expect found == "新标准礼盒".char_list()
+}
+
+fn in_traditional(text: Str) -> Text {
+  spellings = "长長 宽寬 双雙 标標 准準 单單 欧歐 码碼 国國 体體 围圍 头頭 裤褲 脚腳 径徑 厘釐 吨噸 号號 档檔 层層 "
+    + "个個 只隻 条條 对對 颗顆 张張 卷捲 岁歲 周週 时時 点點 块塊 来來 几幾 内內 负負 过過 满滿 于於 没沒 别別 "
+    + "会會 样樣 约約 黄黃 车車 邮郵 万萬 亿億 两兩 俩倆 贰貳 叁叄 陆陸"
+  var written = "{text}"
+  for spelling in spellings.words() {
+    written = written.replace(spelling.first_bytes(3), spelling.last_bytes(3))
+  }
+
+  written
+}
+
+test "traditional characters are read as the simplified ones are" {
+  bounds = "不到 不足 不满 未满 超过 大于 小于 高于 低于 多于 少于 负 几"
+  denials = "不 没 没有 未 别 不能 不要 不会 不可 不可以 不得 有没有 能不能 会不会 可不可以"
+  everyday =
+    "一下 一样 一起 一直 一般 一定 一共 一些 大家 大概 大约 小姐 小黄车 多少 多久 包邮 下单"
+  texts = listed_sizes.words().map(size => "有{size}吗")
+    + "{listed_units}万亿两俩贰叁陆".chars.map(unit => "3{unit}一般")
+    + bounds.words().map(bound => "{bound}5")
+    + denials.words().map(denial => "{denial}超过5")
+    + everyday.words().map(word => "5{word}，看{word}")
+
+  for text in texts {
+    // The 過 of 超過 is found as 过.
+    expect (text, in_traditional(measures(in_traditional(text))))
+      == (text, in_traditional(measures(text)))
+  }
 }
