@@ -5,7 +5,7 @@ import unicode
 import ./numbers { keeps_numbers, next_char, numbers_in }
 
 const han_numerals = Set.of(
-  "零一二三四五六七八九十百千万亿两俩仨半幺廿卅壹贰叁肆伍陆柒捌玖拾佰仟萬億兩倆貳參陸🔟".char_list()
+  "零一二三四五六七八九十百千万亿两俩仨半幺廿卅壹贰叁肆伍陆柒捌玖拾佰仟萬億兩倆貳參叄陸🔟".char_list()
 )
 
 // Returns the text in lower case and ordinary width, without invisible characters or spaces. One

@@ -3,6 +3,8 @@
 // Finding too much only splits a count, while finding too little could merge a question about one
 // size into another. So whatever is in doubt is kept, including every word that's spelled in
 // letters, since in Chinese chat those are mostly sizes, units and models.
+//
+// Each list has its words in both simplified and traditional characters.
 
 import ./folding { as_read, fold, is_alphabetic, is_numeral, is_wording, run_together }
 import ./numbers { is_in_number, keeps_numbers, next_char, numbers_in, one_more }
@@ -13,19 +15,26 @@ const size_chars = Set.of("大中小均长長短宽寬窄高厚薄深双雙".cha
 
 const size_words = known(
   "加大 加加 加肥 特大 特特 特小 特长 超大 超超 超小 超长 加长 最大 最小 迷你 标准 单人 "
-    + "欧码 美码 英码 日码 国码 体重 胸围 腰围 臀围 头围 肩宽 衣长 袖长 裤长 裙长 脚长 直径 容量"
+    + "欧码 美码 英码 日码 国码 体重 胸围 腰围 臀围 头围 肩宽 衣长 袖长 裤长 裙长 脚长 直径 容量 "
+    + "特長 超長 加長 標準 單人 歐碼 美碼 英碼 日碼 國碼 體重 胸圍 腰圍 臀圍 頭圍 肩寬 衣長 袖長 "
+    + "褲長 裙長 腳長 直徑"
 )
 
 // These say who a size is for. They count wherever they stand, apart from the 女 of 美女.
 const wearer_words = known("男 女 童 成人")
 
 // These say which side of a number is meant. They only count straight before one, as in 不到120斤.
-const bound_words = known("不到 不足 不满 未满 超过 超過 大于 小于 高于 低于 多于 少于")
+const bound_words = known(
+  "不到 不足 不满 未满 超过 大于 小于 高于 低于 多于 少于 "
+    + "不滿 未滿 超過 大於 小於 高於 低於 多於 少於"
+)
 
 // These count straight before a bound word, since they turn it around, as in 不超过120斤. Those
 // such as 有没有 are listed whole, so that they aren't taken for the denial that they end with.
-const denial_words =
-  known("不 没 没有 未 别 不能 不要 不会 不可 不可以 不得 有没有 能不能 会不会 可不可以")
+const denial_words = known(
+  "不 没 没有 未 别 不能 不要 不会 不可 不可以 不得 有没有 能不能 会不会 可不可以 "
+    + "沒 沒有 別 不會 有沒有 會不會"
+)
 
 // These count after a number, a size or each other, as in 120公斤 and 大杯. 码 isn't one,
 // since it only means "size", and 39码 is the same as 39.
@@ -33,7 +42,7 @@ const unit_chars = Set.of(
   [
     "公市毫厘分英平立方米寸吋尺斤克吨磅盎司升度瓦安伏匹核号號段代款版档层人",
     "个個件只支条條对套包袋盒箱瓶罐桶杯碗份片粒颗张卷提抽岁歲年月周天日时点點秒期",
-    "元块塊毛角折倍成多来几以之上下内到至%‰°+",
+    "元块塊毛角折倍成多来几以之上下内到至釐噸檔層隻對顆張捲週時來幾內%‰°+",
   ].join("").char_list()
 )
 
@@ -41,15 +50,17 @@ const unit_chars = Set.of(
 const inner_unit_chars = Set.of("米尺寸斤元块塊毛角点點".char_list())
 
 // These count before a number, alone or together, as in .5, -5, >$20 and 几十.
-const sign_chars = Set.of(".-−+<>≤≥≦≧$¥€£负几".char_list())
+const sign_chars = Set.of(".-−+<>≤≥≦≧$¥€£负負几幾".char_list())
 
 // These count between two numbers, as in 1/2 and 200*230, and are punctuation anywhere else.
 const joiner_chars = Set.of("。·–—~〜/\u{2044}:*×".char_list())
 
 // The first character of each of these looks like a number, a size or a unit, but isn't one. 一
 // is the only numeral that they can hide.
-const everyday_words =
-  known("一下 一样 一起 一直 一般 一定 一共 一些 大家 大概 大约 小姐 小黄车 多少 多久 包邮 下单")
+const everyday_words = known(
+  "一下 一样 一起 一直 一般 一定 一共 一些 大家 大概 大约 小姐 小黄车 多少 多久 包邮 下单 "
+    + "一樣 大約 小黃車 包郵 下單"
+)
 
 // Returns the numbers, units, sizes and qualifiers in folded text, in the order they were written.
 pub fn measures_in(text: [Char], shop_size_words: Phrases) -> List<Char> {
