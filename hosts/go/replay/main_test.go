@@ -5,6 +5,7 @@ import (
 	"os"
 	"strings"
 	"testing"
+	"time"
 )
 
 func TestSampleShow(t *testing.T) {
@@ -40,5 +41,29 @@ func TestBadLinesAreNamed(t *testing.T) {
 		if err == nil || !strings.HasPrefix(err.Error(), "line 2: ") {
 			t.Errorf("%q gave %v", bad, err)
 		}
+	}
+}
+
+// replayed returns what a short log prints, which takes a moment unless something is wrong.
+func replayed(t *testing.T, log string, pace int) string {
+	t.Helper()
+	var out strings.Builder
+	done := make(chan error, 1)
+	go func() { done <- replay(strings.NewReader(log), &out, pace) }()
+	select {
+	case err := <-done:
+		if err != nil {
+			t.Fatal(err)
+		}
+	case <-time.After(20 * time.Second):
+		t.Fatal("the replay is still running")
+	}
+	return out.String()
+}
+
+func TestLogInUnixSeconds(t *testing.T) {
+	got := replayed(t, "1800000000 product hat\n1800000010 say ann 包邮吗\n", 6)
+	if want := "500000h0m11s [hat] ×1 包邮吗\n"; got != want {
+		t.Fatalf("got %q, and wanted %q", got, want)
 	}
 }
