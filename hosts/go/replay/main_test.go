@@ -1,6 +1,7 @@
 package main
 
 import (
+	"fmt"
 	"io"
 	"os"
 	"strings"
@@ -65,5 +66,22 @@ func TestLogInUnixSeconds(t *testing.T) {
 	got := replayed(t, "1800000000 product hat\n1800000010 say ann 包邮吗\n", 6)
 	if want := "500000h0m11s [hat] ×1 包邮吗\n"; got != want {
 		t.Fatalf("got %q, and wanted %q", got, want)
+	}
+}
+
+// A backlog comes out until it goes stale, however long the silence after it.
+func TestSilenceOfAnyLength(t *testing.T) {
+	var backlog, shown strings.Builder
+	for size := range 200 {
+		fmt.Fprintf(&backlog, "0 say ann 有%d码吗\n", size)
+		if size < 180 {
+			fmt.Fprintf(&shown, "%5v [] ×1 有%d码吗\n", time.Duration(size+1)*time.Second, size)
+		}
+	}
+	for _, silence := range []time.Duration{180, 181, 182, 1000, 1<<32 - 1} {
+		got := replayed(t, fmt.Sprintf("%s%d say bo 包邮吗\n", &backlog, silence), 60)
+		if want := fmt.Sprintf("%s%5v [] ×1 包邮吗\n", &shown, (silence+1)*time.Second); got != want {
+			t.Fatalf("after %d seconds, got\n%s\nand wanted\n%s", silence, got, want)
+		}
 	}
 }
