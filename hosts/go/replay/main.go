@@ -92,8 +92,12 @@ func (s *show) play(line string) error {
 }
 
 func (s *show) tickUntil(end time.Duration) error {
+	allStale := s.now + digest.UsualTuning().Patience
 	for s.now < end {
 		s.now += time.Second
+		if s.now > allStale {
+			s.now = end // Nothing is left to show, so the rest of a silence takes one tick.
+		}
 		release, err := s.digest.Tick(s.now)
 		if err != nil {
 			return err
