@@ -6,7 +6,19 @@
   about that product are ignored for the rest of the show.
 - **Is a viewer's rewording a repeat, if it's like their own comment but not like its group's first?**
   We chose no, since only the first is compared. Someone who joined 什么时候发货 with 啥时候发货, and
-  then writes 啥时候发货呀, starts a second group. The same text again is always a repeat.
+  then writes 啥时候发货呀, starts a second group. The same text again is always a repeat. So one viewer can
+  put a question before the host twice, as they can with 有39吗 and then 有39吗有39吗. The alternative
+  is to keep each viewer's own wordings for the whole show, and compare with those too.
+- **Should colors keep questions apart, with no list from the shop?** We chose no, since the spec only
+  names sizes and numbers. So the host never hears 黑色还有货吗 after 红色还有货吗, and if one viewer
+  asks both, the second is a repeat. The alternative is a built-in list of colors.
+- **Should sizes and numbers count toward likeness, when they have to be equal anyway?** We chose yes.
+  So a long one can carry two different questions into one group, as with iphone15promax多少钱 and
+  iphone15promax有货吗. Leaving them out would part those, but would also part more short rewordings.
+- **How far should the lists of words around a number go?** These pairs still merge: 第2件 and 2件,
+  5美元 and 5欧元, 胸90 and 腰90, 120斤不到 and 120斤, 超过了120斤 and 120斤. An everyday word can also
+  hide a size, so 大家庭装 merges with 家庭装, and 周一下单 with 周日下单. A shop can list size words
+  for these.
 - **Should questions about a product that has left the screen still be shown?** We chose yes, with
   their own product's id, since viewers who watch behind are still asking about it.
 - **Are 120 and 一百二十 the same number?** We chose no. Numbers are compared as written, because a
@@ -35,6 +47,7 @@
 - A viewer who asks during the cooldown isn't counted, and may ask again after it. The cooldown runs
   by their own video, so it ends later for someone who is further behind.
 - A viewer whose lag reaches back before the digest started is taken to see the product of time 0.
+- Comments with an empty viewer id are all taken to be from one viewer.
 - A question that's asked with no product on show is released with none.
 - A new pace counts from the last release.
 - A tick that's earlier than the last, a negative lag and text that isn't UTF-8 are refused, and
