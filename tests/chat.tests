@@ -1,0 +1,30 @@
+// Helpers for tests that play a few comments as the Go replay would.
+
+import digest { Comment, Digest, Outcome, Settings }
+
+fn listed(words: Str) -> List<Text> { words.words().map(word => "{word}") }
+
+pub const replay_settings = Settings {
+  per_minute: 6,
+  question_cues: listed("? 吗 嘛 么 啥 哪 几 多少 多大 多久 怎么 有没有 能不能 可不可以 是不是"),
+  cheer_cues: listed("666 哈哈 好看 漂亮 买了 冲 爱了 👍 ❤ 这么 那么 怎么这么 么么哒"),
+  fillers: listed("主播 请问 这个 这件 这款 啊 呀 呢 哦 的"),
+  size_words: listed("家庭装 旅行装"),
+}
+
+pub fn new_show(settings: Settings = replay_settings) -> Digest {
+  var show = Digest.new(settings)
+  show.show_product("coat")
+  show
+}
+
+pub fn say(edit show: Digest, viewer: Str, text: Str) -> Outcome {
+  show.add_comment(Comment { viewer, text })
+}
+
+// What becomes of these texts in a new show, if each comes from a different viewer.
+pub fn outcomes_of(texts: [Str], settings: Settings = replay_settings) -> List<Outcome> {
+  var show = new_show(settings), outcomes = List<Outcome>()
+  for at, text in texts { outcomes.push(say(edit show, "viewer {at}", text)) }
+  outcomes
+}
