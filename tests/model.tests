@@ -36,13 +36,22 @@ type Pick = Int where 0 <= it < 42
 // side of a limit.
 type Beats = Int where 0 <= it <= 25
 
-data Line { viewer: Pick, wording: Pick, size: Pick, opening: Pick, ending: Pick, lag: Beats? }
+data Line {
+  viewer: Pick,
+  wording: Pick,
+  size: Pick,
+  opening: Pick,
+  ending: Pick,
+  copies: Pick,
+  lag: Beats?,
+}
 
 type Step = ask(Line) | show(Pick) | wait(Beats) | pace(Pick) | refused_calls
 
 data Show { sizes: List<Text>, min_likeness: Int, is_noisy: Bool = false, beat: Duration = 1s }
 
-data Asked { viewer: Text, text: Text, size: Text, product: Text?, at: Int }
+// The text is one or more copies of the piece.
+data Asked { viewer: Text, text: Text, piece: Text, size: Text, product: Text?, at: Int }
 data Thread { asks: List<Asked>, shown_at: Int? = none }
 
 // Its times are in beats.
@@ -80,11 +89,11 @@ fn pairs_in(text: Str) -> Set<Text> {
 
 fn likeness(a: Asked, b: Asked) -> Int {
   if a.size != b.size or a.product != b.product { return 0 }
-  (left, right) = (pairs_in(a.text), pairs_in(b.text))
+  (left, right) = (pairs_in(a.piece), pairs_in(b.piece))
   200 * left.count(pair => right.has(pair)) / (left.size + right.size)
 }
 
-fn Model.ask(edit self, viewer: Str, text: Str, size: Str, lag: Int) -> Outcome {
+fn Model.ask(edit self, viewer: Str, text: Str, piece: Str, size: Str, lag: Int) -> Outcome {
   if not is_question(text) {
     return if cheer_cues.any(cheer => text.contains(cheer)) { :cheer } else { :chatter }
   }
@@ -95,7 +104,7 @@ fn Model.ask(edit self, viewer: Str, text: Str, size: Str, lag: Int) -> Outcome 
     if at <= seen_at { product = shown }
   }
 
-  asked = Asked { viewer, text, size, product, at: @now }
+  asked = Asked { viewer, text, piece, size, product, at: @now }
   var closest: Int? = none, best = 0
   for i, thread in @threads {
     score = likeness(thread.asks[0], asked)
@@ -139,7 +148,7 @@ fn Model.wait(edit self, beats: Int) -> Release? {
 
 fn pick(texts: [Text], number: Pick) -> Text { texts[number % texts.size] }
 
-// Returns a comment's text, and the sizes and numbers in it.
+// Returns one copy of a comment's text, and the sizes and numbers in it.
 fn Show.write(self, line: Line) -> (Text, Text) {
   size = pick(@sizes, line.size)
   if not @is_noisy { return (size + pick(wordings, line.wording), size) }
@@ -174,9 +183,11 @@ fn compare(steps: [Step], show: Show) {
     match step {
       :ask(line) => {
         viewer = "viewer {line.viewer}"
-        (text, size) = show.write(line)
+        (piece, size) = show.write(line)
+        gap = if show.is_noisy { "," } else { "" }
+        text = piece + "{gap}{piece}".repeat([0, 0, 0, 0, 1, 2][line.copies % 6])
         outcome = real.add_comment(Comment { viewer, text, lag: line.lag.map(lag => lag * beat) })
-        expect (text, outcome) == (text, model.ask(viewer, text, size, line.lag else 3))
+        expect (text, outcome) == (text, model.ask(viewer, text, piece, size, line.lag else 3))
       }
       :show(number) => {
         real.show_product(products[number % products.size])
@@ -209,6 +220,7 @@ fn busy_steps(seed: Int) -> List<Step> {
       size: rng.below(42),
       opening: rng.below(42),
       ending: rng.below(42),
+      copies: rng.below(42),
       lag: none,
     }
 

@@ -1,7 +1,7 @@
 // Checks that one viewer counts once, however they repeat their question.
 
-import digest { Release }
-import ./chat { new_show, outcomes_of, say }
+import digest { Release, Settings, Tuning }
+import ./chat { new_show, outcomes_of, replay_settings, say }
 
 test "a doubled comment is a repeat" {
   var show = new_show()
@@ -22,4 +22,62 @@ test "a doubled comment is joined by a single one, and is shown whole" {
 test "a comment isn't doubled if its copies differ, or if a number runs across them" {
   texts = ["有39吗", "有39吗有38吗", "1?", "11?", "1吗1", "1吗11吗1"]
   expect outcomes_of(texts) == List.filled(6, :started)
+}
+
+// These start and end with numbers, letters, sizes, units, cues and punctuation, and one is doubled
+// already.
+const pieces = [
+  "有39吗",
+  "39码有吗",
+  "有吗39",
+  "XL有吗",
+  "有吗XL",
+  "多大",
+  "几号发货3号",
+  "包邮?",
+  "有39!？",
+  "？有39吗",
+  "主播，身高160 体重120穿什么码",
+  "色差大吗",
+  "第2件多少钱",
+  "39码怎么抢不到",
+  "男款有吗😀",
+  "有38吗有38吗",
+]
+
+test "a viewer counts once, however many copies they type and whatever comes between them" {
+  var show = new_show(Settings { ..replay_settings, tuning: Tuning { min_likeness: 100 } })
+  piece = pieces[each(0..pieces.size)]
+  gaps = ["", " ", "\u{3000}", ",", "，", "、", "?", "？", "!", "！", "?! ,"]
+  expect say(edit show, "bo", piece.repeat(each(1, 2))) == :started
+  for gap in gaps {
+    for ending in gaps {
+      for more in 0..6 {
+        text = piece + "{gap}{piece.lower_ascii()}".repeat(more) + ending
+        expect (text, say(edit show, "bo", text)) == (text, :repeated)
+      }
+    }
+  }
+
+  expect say(edit show, "ann", piece) == :joined
+  expect show.tick(1s) is some(Release { viewer: "bo", count: 2, .. })
+}
+
+// Each number is cut in two and put around a cue, so that it's only whole where two copies meet.
+test "a number that two copies make between them is never lost" {
+  number =
+    each("15", "十五", "xl", "2xl", "1.5", "1-5", "1/5", "-5", ">=¥5", "几十", "一米六", "3点5")
+  chars = number.chars.map(c => "{c}")
+  loosest = Settings { ..replay_settings, tuning: Tuning { min_likeness: 1 } }
+  for cut in 1..chars.size {
+    piece = chars[cut..].join("") + "可以吗" + chars[..cut].join("")
+    expect (piece, outcomes_of([piece, piece + piece, "{piece},{piece}"], loosest))
+      == (piece, [:started, :started, :joined])
+  }
+}
+
+test "a cheer is still a cheer if it's copies of a question" {
+  expect outcomes_of(["哈?", "哈哈?", "么么哒么么哒"]) == [:started, :cheer, :cheer]
+  expect outcomes_of(["么", "么么"], Settings { ..replay_settings, cheer_cues: ["么么"] })
+    == [:started, :cheer]
 }
