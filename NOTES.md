@@ -6,9 +6,12 @@
   about that product are ignored for the rest of the show.
 - **Is a viewer's rewording a repeat, if it's like their own comment but not like its group's first?**
   We chose no, since only the first is compared. Someone who joined 什么时候发货 with 啥时候发货, and
-  then writes 啥时候发货呀, starts a second group. The same text again is always a repeat. So one viewer can
-  put a question before the host twice, as they can with 有39吗 and then 有39吗有39吗. The alternative
+  then writes 啥时候发货呀, starts a second group. The same text again is always a repeat. The alternative
   is to keep each viewer's own wordings for the whole show, and compare with those too.
+- **When does a number run from one copy into the next?** We chose: whenever the copies meet inside
+  what could be one number, with its signs, as in 1.5, 1/2, -5 and 一米六. So 39码有吗.39码有吗. is
+  compared whole, since it has .39. A unit or a side that only meets a number there doesn't count, so
+  39码怎么抢不到39码怎么抢不到 is doubled.
 - **Should colors keep questions apart, with no list from the shop?** We chose no, since the spec only
   names sizes and numbers. So the host never hears 黑色还有货吗 after 红色还有货吗, and if one viewer
   asks both, the second is a repeat. The alternative is a built-in list of colors.
@@ -34,7 +37,8 @@
 1. Every question that I'm shown is something a viewer really wrote, word for word.
 2. Questions with different sizes or numbers are never merged.
 3. I'm never shown questions faster than the pace that I chose.
-4. One viewer repeating a question counts once, and their question about another size is no repeat.
+4. One viewer repeating a question counts once, even if they double it. Their question about another
+   size is no repeat.
 5. A question is tied to the product that its viewer was looking at, and is never merged with one
    about another product.
 6. When my pace allows a question and one is waiting, I get one: the one with the best mix of
@@ -43,6 +47,7 @@
 ## Other rules
 - Of several groups that a question matches, it joins the most alike, and of equals the oldest.
 - Of groups with equal priority, the oldest is released first.
+- 、 is a comma between copies. Whether a doubled comment is a question or a cheer goes by all of it.
 - A repeat doesn't keep a question from going stale. If it's dropped unshown, its viewers may ask again.
 - A viewer who asks during the cooldown isn't counted, and may ask again after it. The cooldown runs
   by their own video, so it ends later for someone who is further behind.

@@ -14,6 +14,7 @@ import ./show/grouping {
 }
 import ./show/pacing { Pacer, PerMinute }
 import ./show/products { Change, Timeline }
+import ./text/copies { single_copy }
 import ./text/cues { Cues }
 import ./text/folding
 import ./text/measures { measures_in }
@@ -120,7 +121,7 @@ pub type Digest {
     was_written(@heard, group.first.viewer, group.first.text)
   }
   claim every _, group in @board.groups {
-    group.first.topic.measures == measures_of(group.first.text, @size_words)
+    group.first.topic.measures == measures_of(group.first.text, @cues, @size_words)
   }
 
   // Everyone in a count wrote a comment with the sizes and numbers of the one that's shown.
@@ -128,15 +129,14 @@ pub type Digest {
     every viewer in group.viewers {
       any comment in @heard {
         comment.viewer == viewer
-          and measures_of(comment.text, @size_words) == group.first.topic.measures
+          and measures_of(comment.text, @cues, @size_words) == group.first.topic.measures
       }
     }
   }
 
   claim every entry in @board.counted {
-    entry.question.topic.measures == measures_of(entry.question.text, @size_words)
-      and entry.question.pairs.sorted
-        == Pairs.of(folding.fold(entry.question.text), @fillers).sorted
+    entry.question.topic.measures == measures_of(entry.question.text, @cues, @size_words)
+      and entry.question.pairs.sorted == pairs_of(entry.question.text, @cues, @fillers).sorted
   }
 
   // A viewer who sends the same text about the same product is never in two counts for it.
@@ -175,8 +175,12 @@ spec fn was_written(comments: [Comment], viewer: Str, text: Str) -> Bool {
   any comment in comments { comment.viewer == viewer and comment.text == text }
 }
 
-fn measures_of(text: Str, size_words: Phrases) -> List<Char> {
-  measures_in(folding.fold(text), size_words)
+fn measures_of(text: Str, cues: Cues, size_words: Phrases) -> List<Char> {
+  measures_in(single_copy(folding.fold(text), cues), size_words)
+}
+
+fn pairs_of(text: Str, cues: Cues, fillers: Phrases) -> Pairs {
+  Pairs.of(single_copy(folding.fold(text), cues), fillers)
 }
 
 // The point in the show that a comment's viewer had watched up to.
@@ -188,14 +192,15 @@ spec fn Digest.seen_at(self, comment: Comment) -> Duration {
 fn question_of(
   comment: Comment,
   product: Text?,
+  cues: Cues,
   size_words: Phrases,
   fillers: Phrases,
 ) -> Question {
   Question {
     viewer: comment.viewer,
     text: comment.text,
-    topic: Topic { product, measures: measures_of(comment.text, size_words) },
-    pairs: Pairs.of(folding.fold(comment.text), fillers),
+    topic: Topic { product, measures: measures_of(comment.text, cues, size_words) },
+    pairs: pairs_of(comment.text, cues, fillers),
   }
 }
 
@@ -271,7 +276,8 @@ export fn Digest.add_comment(edit self, comment: Comment) -> Outcome fails Probl
   spec was = old @board
   spec kind = (old @cues).kind_of(folding.fold(comment.text))
   spec seen = (old self).seen_at(comment)
-  spec asked = question_of(comment, (old @timeline).product_at(seen), old @size_words, old @fillers)
+  spec on_show = (old @timeline).product_at(seen)
+  spec asked = question_of(comment, on_show, old @cues, old @size_words, old @fillers)
 
   // Each outcome is given for its own reason. So a question is counted, unless its viewer already
   // was, or the host has just been shown it.
@@ -314,7 +320,8 @@ export fn Digest.add_comment(edit self, comment: Comment) -> Outcome fails Probl
   // viewer could see.
   claim every id, group in @board.groups {
     if not identical((old @board.groups).get(id), some(group)) {
-      measures_of(group.first.text, @size_words) == measures_of(comment.text, @size_words)
+      measures_of(group.first.text, @cues, @size_words)
+          == measures_of(comment.text, @cues, @size_words)
         and group.first.topic.product
           == @timeline.product_at(max(@now - (comment.lag else @usual_lag), 0s))
     }
@@ -347,12 +354,13 @@ export fn Digest.add_comment(edit self, comment: Comment) -> Outcome fails Probl
   // A digest may be started in the middle of a show, so its first product stands for what came
   // before.
   seen_at = max(@now - lag, 0s)
+  single = single_copy(folded, @cues)
   topic = Topic {
     product: @timeline.product_at(seen_at),
-    measures: measures_in(folded, @size_words),
+    measures: measures_in(single, @size_words),
   }
 
-  pairs = Pairs.of(folded, @fillers)
+  pairs = Pairs.of(single, @fillers)
   question = Question { viewer: comment.viewer, text: comment.text, topic, pairs }
   match @board.place(question, @now, seen_at) {
     :started => :started

@@ -136,8 +136,7 @@ fn is_measure_at(text: [Char], at: Int, may_be_unit: Bool) -> Bool {
 
   if may_be_unit and unit_chars.has(c) { return true }
   if is_sign_at(text, at) { return is_number_at(text, at) }
-  is_after_number = at > 0 and is_numeral(text[at - 1])
-  is_after_number and joiner_chars.has(c) and text.get(at + 1) is some(next) and is_numeral(next)
+  joiner_chars.has(c) and is_between_numerals(text, at)
 }
 
 // Whether a numeral here would be the rest of a number that has begun, as in 十一, 一米一 and 第一.
@@ -196,6 +195,30 @@ fn is_sign_at(text: [Char], at: Int) -> Bool {
   require 0 <= at < text.size
 
   sign_chars.has(text[at]) or (text[at] == '=' and at > 0 and text[at - 1] is '<' | '>')
+}
+
+// Whether one number, or one word in letters, has characters on both sides of this point.
+pub fn is_inside_number(text: [Char], at: Int) -> Bool {
+  require 0 <= at < text.size
+
+  if at == 0 { return false }
+  run_together(text[at - 1], text[at])
+    or (is_sign_at(text, at - 1) and is_number_at(text, at - 1))
+    or is_link_at(text, at - 1)
+    or is_link_at(text, at)
+}
+
+// Whether this character makes one number of the numerals around it, as in 1.5, 1/2 and 一米六.
+fn is_link_at(text: [Char], at: Int) -> Bool {
+  require 0 <= at < text.size
+
+  c = text[at]
+  (c is '.' | '-' | '−' | '+' or joiner_chars.has(c) or inner_unit_chars.has(c))
+    and is_between_numerals(text, at)
+}
+
+fn is_between_numerals(text: [Char], at: Int) -> Bool {
+  0 < at < text.size - 1 and is_numeral(text[at - 1]) and is_numeral(text[at + 1])
 }
 
 // Whether a character would change the number before it, if the text between them were left out.

@@ -73,6 +73,18 @@ func TestFloodOfDifferentQuestions(t *testing.T) {
 	flood(t, 6, func(rng *rand.Rand) string { return randomHan(rng, 8) + "是多少钱" })
 }
 
+// These would take minutes if every start of a comment were tried as the piece that it repeats.
+func TestHugeCommentOfCopies(t *testing.T) {
+	d := start(t, settings)
+	text := strings.Repeat("有39吗", 90_090)
+	wantOutcome(t, d, Comment{Viewer: "ann", Text: text}, Started)
+	wantOutcome(t, d, Comment{Viewer: "ann", Text: "有39吗"}, Repeated)
+	wantOutcome(t, d, Comment{Viewer: "ann", Text: strings.Repeat("好", 360_359) + "吗"}, Started)
+	gap := strings.Repeat("!", 90_000)
+	wantOutcome(t, d, Comment{Viewer: "ann", Text: gap + "有39吗" + gap + gap + "有38吗"}, Started)
+	wantRelease(t, d, 0, &Release{text, "ann", 1, "", 0})
+}
+
 func TestHugeComment(t *testing.T) {
 	d := start(t, settings)
 	text := randomHan(rand.New(rand.NewSource(1)), 350_000) + "吗"
