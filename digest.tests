@@ -37,15 +37,6 @@ test "different sizes and numbers stay apart, however loose the grouping" {
   expect digest.say("bo", "这款今天拍{b}什么时候能发货") == :started
 }
 
-// NOTES.md gives this as an open question.
-test "a repeat is recognized by the wording that's shown, and not by the viewer's own" {
-  var digest = Digest.new(settings)
-  expect digest.say("ann", "什么时候发货") == :started
-    and digest.say("bo", "啥时候发货?") == :joined
-  expect digest.say("bo", "啥时候发货?") == :repeated
-  expect digest.say("bo", "啥时候发货呀?") == :started
-}
-
 test "a filler can't hide a size" {
   var digest = Digest.new(Settings { ..settings, fillers: ["xl", "39"] })
   for text in ["有货吗", "XL有货吗", "39有货吗"] { expect digest.say("ann", text) == :started }

@@ -24,6 +24,39 @@ test "a comment isn't doubled if its copies differ, or if a number runs across t
   expect outcomes_of(texts) == List.filled(6, :started)
 }
 
+test "a viewer's rewording of their own counted comment is a repeat" {
+  var show = new_show()
+  expect say(edit show, "ann", "什么时候发货") == :started
+  expect say(edit show, "bo", "啥时候发货") == :joined
+  expect say(edit show, "bo", "啥时候发货") == :repeated
+  expect say(edit show, "bo", "啥时候发货捏") == :repeated
+  expect show.tick(1s) is some(Release { text: "什么时候发货", count: 2, .. })
+  expect show.tick(120s) is none
+  expect say(edit show, "bo", "啥时候发货捏") == :repeated
+  expect say(edit show, "cy", "啥时候发货捏") == :started
+}
+
+test "a comment in a group that was dropped unshown makes nothing a repeat" {
+  var show =
+    new_show(Settings { ..replay_settings, per_minute: 1, tuning: Tuning { patience: 10s } })
+  expect say(edit show, "dee", "包邮吗") == :started
+  expect show.tick(1s) is some(Release { text: "包邮吗", .. })
+  expect say(edit show, "ann", "什么时候发货") == :started
+  expect say(edit show, "bo", "啥时候发货") == :joined
+  expect show.tick(20s) is none
+  expect say(edit show, "bo", "啥时候发货捏") == :started
+}
+
+test "a comment that wasn't counted makes nothing a repeat" {
+  var show = new_show()
+  expect say(edit show, "ann", "什么时候发货") == :started
+  expect say(edit show, "ann", "啥时候发货") == :repeated
+  expect show.tick(1s) is not none
+  expect say(edit show, "bo", "啥时候发货") == :just_shown
+  expect say(edit show, "ann", "啥时候发货捏") == :started
+  expect say(edit show, "bo", "啥时候发货捏") == :joined
+}
+
 // These start and end with numbers, letters, sizes, units, cues and punctuation, and one is doubled
 // already.
 const pieces = [
