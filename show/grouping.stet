@@ -59,19 +59,21 @@ pub type Board {
       }
   }
 
-  // A viewer is only counted again for a question if its first group was dropped.
+  // A viewer is only counted again for a question, or for one like it, if its first group was
+  // dropped.
   claim every late in 0..@counted.size {
     every early in 0..late {
-      if is_repeat(@counted[late].question, @counted[early].question) {
+      if is_repeat(@counted[late].question, @counted[early].question, @rules) {
         not @groups.has(@counted[early].id)
       }
     }
   }
 
-pub spec fn is_repeat(question: Question, earlier: Question) -> Bool {
+pub spec fn is_repeat(question: Question, earlier: Question, rules: Rules) -> Bool {
   question.viewer == earlier.viewer
     and question.topic == earlier.topic
-    and question.pairs.sorted == earlier.pairs.sorted
+    and (question.pairs.sorted == earlier.pairs.sorted
+      or question.pairs.is_like(earlier.pairs, rules.min_likeness))
 }
 
 pub fn Board.new(rules: Rules) -> Board { Board { rules } }

@@ -105,6 +105,9 @@ fn Model.ask(edit self, viewer: Str, text: Str, piece: Str, size: Str, lag: Int)
   }
 
   asked = Asked { viewer, text, piece, size, product, at: @now }
+  counted = @threads.flat_map(thread => thread.asks.filter(earlier => earlier.viewer == viewer))
+  if counted.any(earlier => likeness(earlier, asked) >= @min_likeness) { return :repeated }
+
   var closest: Int? = none, best = 0
   for i, thread in @threads {
     score = likeness(thread.asks[0], asked)
