@@ -4,10 +4,6 @@
 - **May a viewer who asks again much later count again?** The spec says that a repeat counts once, and
   gives no time. We chose never: once a viewer was counted in a question that was shown, their repeats
   about that product are ignored for the rest of the show.
-- **Is a viewer's rewording a repeat, if it's like their own comment but not like its group's first?**
-  We chose no, since only the first is compared. Someone who joined 什么时候发货 with 啥时候发货, and
-  then writes 啥时候发货呀, starts a second group. The same text again is always a repeat. The alternative
-  is to keep each viewer's own wordings for the whole show, and compare with those too.
 - **When does a number run from one copy into the next?** We chose: whenever the copies meet inside
   what could be one number, with its signs, as in 1.5, 1/2, -5 and 一米六. So 39码有吗.39码有吗. is
   compared whole, since it has .39. A unit or a side that only meets a number there doesn't count, so
@@ -37,8 +33,8 @@
 1. Every question that I'm shown is something a viewer really wrote, word for word.
 2. Questions with different sizes or numbers are never merged.
 3. I'm never shown questions faster than the pace that I chose.
-4. One viewer repeating a question counts once, even if they double it. Their question about another
-   size is no repeat.
+4. One viewer repeating a question counts once, even if they double it or send something like their
+   own counted comment. Their question about another size is no repeat.
 5. A question is tied to the product that its viewer was looking at, and is never merged with one
    about another product.
 6. When my pace allows a question and one is waiting, I get one: the one with the best mix of

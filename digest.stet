@@ -9,8 +9,8 @@ pub module
 must only panic explicitly
 
 import ./show/grouping {
-  belongs_in, differ_only_at, is_joined_by, is_started_by, Board, Group, GroupId, Percent, Question,
-  Rules, Topic,
+  belongs_in, differ_only_at, is_joined_by, is_started_by, keeps_viewers, Board, Group, GroupId,
+  Percent, Question, Rules, Topic,
 }
 import ./show/pacing { Pacer, PerMinute }
 import ./show/products { Change, Timeline }
@@ -126,7 +126,7 @@ pub type Digest {
 
   // Everyone in a count wrote a comment with the sizes and numbers of the one that's shown.
   claim every _, group in @board.groups {
-    every viewer in group.viewers {
+    every viewer, _ in group.viewers {
       any comment in @heard {
         comment.viewer == viewer
           and measures_of(comment.text, @cues, @size_words) == group.first.topic.measures
@@ -330,7 +330,7 @@ export fn Digest.add_comment(edit self, comment: Comment) -> Outcome fails Probl
   // A group starts at one, and only grows by one, for a viewer who wasn't in it.
   claim every id, group in @board.groups {
     if was.groups.get(id) is some(before) {
-      group.viewers.has_all(before.viewers)
+      keeps_viewers(before, group)
         and (group.viewers.size == before.viewers.size
           or (group.viewers.size == before.viewers.size + 1
             and not before.viewers.has(comment.viewer)

@@ -23,7 +23,10 @@ pub data Question { viewer: Text, text: Text, topic: Topic, pairs: Pairs }
 // of small changes can't lead a group away from what the host will read.
 pub data Group {
   first: Question,
-  viewers: Set<Text>,
+
+  // Each viewer who is counted, and how they worded it. That's only used to know their own repeats.
+  viewers: Map<Text, Pairs>,
+
   first_asked: Duration,
   last_asked: Duration,
   shown_at: Duration? = none,
@@ -49,13 +52,13 @@ pub type Board {
 
   // The lookup has every group under each of its clues, and has nothing else.
   claim every id: GroupId, clue: Clue {
-    @lookup.has(id, clue) == (@groups.get(id) is some(group) and group.first.has_clue(clue))
+    @lookup.has(id, clue) == (@groups.get(id) is some(group) and group.has_clue(clue))
   }
 
   claim every entry in @counted {
     entry.id < @next_id
       and if @groups.get(entry.id) is some(group) {
-        belongs_in(entry.question, group, @rules) and group.viewers.has(entry.question.viewer)
+        belongs_in(entry.question, group, @rules) and group.has_wording_of(entry.question)
       }
   }
 
@@ -96,10 +99,39 @@ fn Question.clues(self) -> List<Clue> {
   @pairs.sorted.map(pair => (topic_hash, pair))
 }
 
+// A group has the clues of all its viewers' wordings, so that one search also finds a rewording.
+spec fn Group.has_clue(self, clue: Clue) -> Bool {
+  clue.0 == @first.topic.hash()
+    and (@first.pairs.sorted.has(clue.1) or any _, pairs in @viewers { pairs.sorted.has(clue.1) })
+}
+
+fn Group.clues(self) -> List<Clue> {
+  claim every clue: Clue { result.has(clue) == @has_clue(clue) }
+  claim result.all_distinct(clue => clue)
+
+  var all = Set.of(@first.pairs.sorted)
+  for _, pairs in @viewers { all.extend(pairs.sorted) }
+  topic_hash = @first.topic.hash()
+  all.keys().map(pair => (topic_hash, pair))
+}
+
+// Whether the question's viewer is counted here, with just its wording.
+pub spec fn Group.has_wording_of(self, question: Question) -> Bool {
+  identical(@viewers.get(question.viewer), some(question.pairs))
+}
+
 // Whether a question has the topic of a group's first one, and is enough like it.
 pub spec fn belongs_in(question: Question, group: Group, rules: Rules) -> Bool {
   question.topic == group.first.topic
     and question.pairs.is_like(group.first.pairs, rules.min_likeness)
+}
+
+// Whether a question's viewer is counted in a group, and the question matches either the group's
+// first one or the one that they were counted for.
+pub spec fn is_repeat_in(question: Question, group: Group, rules: Rules) -> Bool {
+  own = group.viewers.get(question.viewer) else return false
+  belongs_in(question, group, rules)
+    or (question.topic == group.first.topic and question.pairs.is_like(own, rules.min_likeness))
 }
 
 pub fn Group.is_waiting(self) -> Bool { @shown_at is none }
@@ -108,6 +140,14 @@ pub fn Group.matches(self, question: Question, rules: Rules) -> Bool {
   claim result == belongs_in(question, self, rules)
 
   @first.topic == question.topic and @first.pairs.likeness(question.pairs) >= rules.min_likeness
+}
+
+fn Group.is_repeated_by(self, question: Question, rules: Rules) -> Bool {
+  claim result == is_repeat_in(question, self, rules)
+
+  own = @viewers.get(question.viewer) else return false
+  @matches(question, rules)
+    or (@first.topic == question.topic and own.likeness(question.pairs) >= rules.min_likeness)
 }
 
 // Whether the group was waiting, or had only just been shown, at the point that a viewer had seen.
@@ -125,11 +165,9 @@ pub fn Group.priority(self, now: Duration, rules: Rules) -> i128 {
   i128(rules.viewer_worth.micros()) * @viewers.size + now.micros() - @first_asked.micros()
 }
 
-// Whether the question's viewer has been counted in any group that the question belongs in.
+// Whether the question's viewer has already been counted for it, in a waiting or a shown group.
 pub spec fn Board.has_counted(self, question: Question) -> Bool {
-  any _, group in @groups {
-    belongs_in(question, group, @rules) and group.viewers.has(question.viewer)
-  }
+  any _, group in @groups { is_repeat_in(question, group, @rules) }
 }
 
 // Whether the question belongs in a group that's waiting.
@@ -153,16 +191,21 @@ pub spec fn is_joined_by(was: Group, group: Group, question: Question, now: Dura
   identical(group, Group { ..was, viewers: group.viewers, last_asked: now })
     and was.shown_at is none
     and not was.viewers.has(question.viewer)
-    and group.viewers.has(question.viewer)
-    and group.viewers.has_all(was.viewers)
+    and group.has_wording_of(question)
+    and keeps_viewers(was, group)
     and group.viewers.size == was.viewers.size + 1
+}
+
+// Whether everyone who was counted in a group still is, with the same wording.
+pub spec fn keeps_viewers(was: Group, group: Group) -> Bool {
+  every viewer, pairs in was.viewers { identical(group.viewers.get(viewer), some(pairs)) }
 }
 
 // Whether a group has just been started by this question.
 pub spec fn is_started_by(group: Group, question: Question, now: Duration) -> Bool {
   identical(group.first, question)
     and group.viewers.size == 1
-    and group.viewers.has(question.viewer)
+    and group.has_wording_of(question)
     and group.first_asked == now
     and group.last_asked == now
     and group.shown_at is none
@@ -232,7 +275,7 @@ pub fn Board.place(
 
   // Nobody but its viewer is added to a count.
   claim every id, group in @groups {
-    every viewer in group.viewers {
+    every viewer, _ in group.viewers {
       (viewer == asked.viewer and group.first.topic == asked.topic)
         or (was.groups.has(id)
           and was.groups[id].viewers.has(viewer)
@@ -240,12 +283,14 @@ pub fn Board.place(
     }
   }
 
-  matching = @matching(question)
+  candidates = @candidates(question)
 
-  // Every match is checked, since the group that counted this viewer may no longer be the closest.
-  if matching.any(id => @groups[id].viewers.has(question.viewer)) { return :repeated }
+  // They're all checked, since the group that counted this viewer may not be the closest.
+  if candidates.any(id => @groups[id].is_repeated_by(question, @rules)) { return :repeated }
 
-  open = matching.filter(id => @groups[id].is_open(seen_at, @rules))
+  open = candidates.filter(
+    id => @groups[id].is_open(seen_at, @rules) and @groups[id].matches(question, @rules)
+  )
   closest = open.min_by(id => (-@groups[id].first.pairs.likeness(question.pairs), id)) else {
     @start_group(question, now)
     return :started
@@ -253,37 +298,23 @@ pub fn Board.place(
 
   edit group = @groups[closest]
   if not group.is_waiting() { return :just_shown }
-  group.viewers.add(question.viewer)
+  group.viewers[question.viewer] = question.pairs
   group.last_asked = now
+  @lookup.add(closest, question.clues())
   @counted = proof_only(@counted + [Counted { question, id: closest }])
   :joined
 }
 
-// Returns the groups that a search of the whole board would find.
-fn Board.matching(self, question: Question) -> List<GroupId> {
-  claim every id in result {
-    @groups.has(id) and belongs_in(question, @groups[id], @rules)
-  }
-
+// Returns every group that the question belongs in or is a repeat in, and perhaps some others.
+fn Board.candidates(self, question: Question) -> List<GroupId> {
+  claim every id in result { @groups.has(id) }
   claim every id, group in @groups {
-    if belongs_in(question, group, @rules) { result.has(id) }
-  }
-
-  clues = question.clues()
-  candidates = @lookup.candidates(clues, question.pairs.fewest_shared(@rules.min_likeness))
-  prove every id, group in @groups {
-    if belongs_in(question, group, @rules) { candidates.has(id) }
-  } by {
-    prove question.topic.hash() == group.first.topic.hash()
-    prove every i in 0..clues.size {
-      @lookup.has(id, clues[i]) == group.first.pairs.sorted.has(question.pairs.sorted[i])
+    if belongs_in(question, group, @rules) or is_repeat_in(question, group, @rules) {
+      result.has(id)
     }
-
-    prove clues.count(clue => @lookup.has(id, clue))
-      == question.pairs.shared_with(group.first.pairs)
   }
 
-  candidates.keys().filter(id => @groups[id].matches(question, @rules))
+  @lookup.candidates(question.clues(), question.pairs.fewest_shared(@rules.min_likeness)).keys()
 }
 
 fn Board.start_group(edit self, take first: Question, now: Duration) {
@@ -291,8 +322,8 @@ fn Board.start_group(edit self, take first: Question, now: Duration) {
 
   proof is_like_itself(first.pairs, @rules.min_likeness)
   @counted = proof_only(@counted + [Counted { question: first, id: @next_id }])
-  var viewers = Set<Text>()
-  viewers.add(first.viewer)
+  var viewers = Map<Text, Pairs>()
+  viewers[first.viewer] = first.pairs
   @lookup.add(@next_id, first.clues())
   @groups[@next_id] = Group { first, viewers, first_asked: now, last_asked: now }
   @next_id += 1
@@ -310,7 +341,7 @@ pub fn Board.drop_expired(edit self, now: Duration) {
             or not (@groups.get(other) is some(done) and done.has_expired(now, @rules))))
     }
 
-    if group.has_expired(now, @rules) { @lookup.remove(id, group.first.clues()) }
+    if group.has_expired(now, @rules) { @lookup.remove(id, group.clues()) }
   }
 
   @groups.retain((_, group) => not group.has_expired(now, @rules))

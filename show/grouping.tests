@@ -41,6 +41,12 @@ test "a repeat isn't counted in a closer group that came later" {
   expect board.show(0s) == ("甲乙丙丁戊", 2) and board.show(0s) == ("乙丙丁戊己庚辛", 2)
 }
 
+test "a rewording is found even if it has no pair in common with its group's first question" {
+  var board = Board.new(Rules { ..rules, min_likeness: 50 })
+  expect board.ask("ann", "甲乙丙") == :started and board.ask("bo", "乙丙丁") == :joined
+  expect board.ask("bo", "丙丁戊") == :repeated and board.ask("ann", "丙丁戊") == :started
+}
+
 test "waiting makes up for being less popular, and a tie goes to the older question" {
   (later, first) = each((19s, "多少钱"), (20s, "包邮吗"), (21s, "包邮吗"))
   var board = Board.new(rules)
