@@ -26,6 +26,7 @@ const endings: List<Text> = ["", "", "啊", "?", "啊?", "666"]
 // A show uses one of these lists, so that its sizes are few enough to meet often.
 const plain_sizes: List<Text> = ["", "", "", "38", "39", "l"]
 const qualified_sizes: List<Text> = ["38", "男38", "女38", "童38", "成人38", "不到38", "超过38"]
+const colored_sizes: List<Text> = ["", "红色", "黑色", "红色38", "38红色", "38"]
 const shop_sizes: List<Text> = ["", "", "", "家庭装", "旅行装", "家庭装38"]
 
 const products: List<Text?> = [none, "coat", "hat"]
@@ -241,7 +242,10 @@ fn busy_steps(seed: Int) -> List<Step> {
 }
 
 test "a short show agrees with the model" (steps: List<Step>) {
-  compare(steps, Show { sizes: each(plain_sizes, qualified_sizes), min_likeness: 65 })
+  compare(steps, Show {
+    sizes: each(plain_sizes, qualified_sizes, colored_sizes),
+    min_likeness: 65,
+  })
 }
 
 test "a short and noisy show agrees with the model" (steps: List<Step>) {
@@ -255,6 +259,6 @@ test "a long and busy show agrees with the model" {
 
 test "a long show with cheers, fillers and fractions of a second agrees with the model" {
   (seed, beat) = each((4, 333_333us), (5, 7ms), (6, 1us))
-  sizes = each(plain_sizes, shop_sizes)
+  sizes = each(plain_sizes, shop_sizes, colored_sizes)
   compare(busy_steps(seed), Show { sizes, min_likeness: each(40, 65, 100), is_noisy: true, beat })
 }
