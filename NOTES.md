@@ -8,9 +8,11 @@
   what could be one number, with its signs, as in 1.5, 1/2, -5 and 一米六. So 39码有吗.39码有吗. is
   compared whole, since it has .39. A unit or a side that only meets a number there doesn't count, so
   39码怎么抢不到39码怎么抢不到 is doubled.
-- **Should colors keep questions apart, with no list from the shop?** We chose no, since the spec only
-  names sizes and numbers. So the host never hears 黑色还有货吗 after 红色还有货吗, and if one viewer
-  asks both, the second is a repeat. The alternative is a built-in list of colors.
+- **Should shades of one color stay apart?** The ticket says that different colors written with 色 are
+  never merged, and also that a color is the one character before 色. We followed the second, so
+  酒红色 merges with 玫红色, and 红颜色 with 黑颜色, unless the shop lists them.
+- **Is any character before 色 a color?** We chose yes, as the ticket says, even punctuation. So
+  有色差吗 is apart from 会不会色差, and 主播，色差大吗 from 色差大吗. That only splits a count.
 - **Should sizes and numbers count toward likeness, when they have to be equal anyway?** We chose yes.
   So a long one can carry two different questions into one group, as with iphone15promax多少钱 and
   iphone15promax有货吗. Leaving them out would part those, but would also part more short rewordings.
@@ -31,7 +33,7 @@
 
 ## Rules that must always hold
 1. Every question that I'm shown is something a viewer really wrote, word for word.
-2. Questions with different sizes or numbers are never merged.
+2. Questions with different sizes, numbers or colors written with 色 are never merged.
 3. I'm never shown questions faster than the pace that I chose.
 4. One viewer repeating a question counts once, even if they double it or send something like their
    own counted comment. Their question about another size is no repeat.
@@ -58,8 +60,8 @@
   merged with a bare 120. The exception is 码: 39码 is the same as 39.
 - Words for a side of a number are compared as written, so 不超过120 isn't merged with 没超过120, nor
   超过120 with 大于120 or 有没有超过120.
-- 男, 女, 童 and 成人 have their place in that order, so 男码42 isn't merged with 42男码. They take no
-  unit of their own, so 男款, 男码 and 男士 are the same size.
+- 男, 女, 童, 成人 and colors have their place in that order, so 男码42 isn't merged with 42男码. They
+  take no unit of their own, so 男款, 男码 and 男士 are the same size, and 黑色款 is 黑色.
 - Common words that only look like a number or a size, such as 一下 and 大家, don't count as one.
   Where the 一 could also end a number, the whole word counts, so 一米七一般 is merged with neither
   一米七 nor 一米七一. Before 下单 it does end the number.

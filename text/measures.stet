@@ -1,4 +1,4 @@
-// Finds the sizes and numbers in a question. Questions only merge if these are the same.
+// Finds the sizes, numbers and colors in a question. Questions only merge if these are the same.
 //
 // Finding too much only splits a count, while finding too little could merge a question about one
 // size into another. So whatever is in doubt is kept, including every word that's spelled in
@@ -93,8 +93,9 @@ pub fn measures_in(text: [Char], shop_size_words: Phrases) -> List<Char> {
       may_be_unit = true
     } else if at < qualifier_end {
       prove not is_in_number('过', true) and not is_in_number(c, not has_everyday_one(text))
-      proof one_more(measures, if c == '過' { '过' } else { c })
-      measures.push(if c == '過' { '过' } else { c })  // 超過 is the same word as 超过.
+      kept = if c == '過' and measures.last() == '超' { '过' } else { c }  // 超過 is 超过.
+      proof one_more(measures, kept)
+      measures.push(kept)
       may_be_unit = false  // A qualifier has no unit, so 男款 is the same size as 男码.
     } else if is_wording(c) and c is not '码' | '碼' {
       may_be_unit = false  // A unit may follow punctuation or 码, as in 120(公斤) and 38码以上.
@@ -155,13 +156,14 @@ fn is_one_in_doubt(text: [Char], at: Int) -> Bool {
   text[at] == '一' and may_be_in_number(text, at) and everyday_words.longest_prefix(text[at..]) > 0
 }
 
-// Returns the size of the qualifier that starts here, or else 0. That's a wearer word, a bound word
-// or the denial of one.
+// Returns the size of the qualifier that starts here, or else 0. That's a color, a wearer word, a
+// bound word or the denial of one.
 fn qualifier_size_at(text: [Char], at: Int) -> Size {
   require 0 <= at < text.size
 
-  if at > 0 and text[at - 1] == '美' and text[at] == '女' { return 0 }  // This addresses the host.
   rest = text[at..]
+  if rest is [name, '色', ..] and name is not '颜' | '顏' { return 2 }  // 颜色 only means "color".
+  if at > 0 and text[at - 1] == '美' and text[at] == '女' { return 0 }  // This addresses the host.
   if bound_size(rest) > 0 { return bound_size(rest) }
   denial = denial_words.longest_prefix(rest)
   if denial > 0 and bound_size(rest[denial..]) > 0 { return denial }
