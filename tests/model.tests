@@ -23,10 +23,14 @@ const asides: List<Text> = ["", "包邮", "真的吗", "在吗", "丙啊丁 吗�
 const openings: List<Text> = ["", "主播,", "好看"]
 const endings: List<Text> = ["", "", "啊", "?", "啊?", "666"]
 
+// These have five letters or more.
+const long_names: List<Text> = ["iphone15", "ipad air"]
+
 // A show uses one of these lists, so that its sizes are few enough to meet often.
 const plain_sizes: List<Text> = ["", "", "", "38", "39", "l"]
 const qualified_sizes: List<Text> = ["38", "男38", "女38", "童38", "成人38", "不到38", "超过38"]
 const colored_sizes: List<Text> = ["", "红色", "黑色", "红色38", "38红色", "38"]
+const named_sizes: List<Text> = ["", "l", "ipad11", "iphone15", "iphone15", "ipad air"]
 const shop_sizes: List<Text> = ["", "", "", "家庭装", "旅行装", "家庭装38"]
 
 const products: List<Text?> = [none, "coat", "hat"]
@@ -79,7 +83,7 @@ fn is_question(text: Str) -> Bool {
 }
 
 fn pairs_in(text: Str) -> Set<Text> {
-  trimmed = wording_of(without(text, fillers))
+  trimmed = wording_of(without(text, fillers + long_names))
   wording = if trimmed.is_empty() { wording_of(text) } else { trimmed }
   chars = wording.char_list()
   if chars.size == 1 { return Set.of(["{wording}{wording}"]) }
@@ -259,6 +263,6 @@ test "a long and busy show agrees with the model" {
 
 test "a long show with cheers, fillers and fractions of a second agrees with the model" {
   (seed, beat) = each((4, 333_333us), (5, 7ms), (6, 1us))
-  sizes = each(plain_sizes, shop_sizes, colored_sizes)
+  sizes = each(plain_sizes, shop_sizes, colored_sizes, named_sizes)
   compare(busy_steps(seed), Show { sizes, min_likeness: each(40, 65, 100), is_noisy: true, beat })
 }
