@@ -6,6 +6,9 @@ import ./phrases { Phrases }
 
 pub type Pair = Int
 
+// A name with this many letters, such as a model's, would outweigh the question that it's in.
+const long_name_letters = 5
+
 // The different pairs in a wording, in rising order.
 pub type Pairs { pub readonly sorted: List<Pair> }
   claim every late in 0..@sorted.size {
@@ -23,15 +26,16 @@ pub spec fn Pairs.is_like(self, other: Pairs, percent: Int) -> Bool {
     and 200 * @shared_with(other) >= percent * (@sorted.size + other.sorted.size)
 }
 
-// Punctuation, emoji and filler words are left out. If that leaves one character, it's paired with
-// itself, and if it would leave none, the fillers stay.
+// Punctuation, emoji, filler words and long names are left out. If that leaves one character, it's
+// paired with itself, and if it would leave none, the fillers and names stay.
 pub fn Pairs.of(text: [Char], fillers: Phrases) -> Pairs {
   claim if text.any(folding.is_wording) { result.sorted.size > 0 }
 
   is_filler = fillers.cover(text)
+  is_name = cover_long_names(text)
   var wording = List<Char>()
   for at, c in text {
-    if folding.is_wording(c) and not is_filler[at] { wording.push(c) }
+    if folding.is_wording(c) and not is_filler[at] and not is_name[at] { wording.push(c) }
   }
 
   if wording.is_empty() { wording = text.filter(folding.is_wording) }
@@ -42,6 +46,25 @@ pub fn Pairs.of(text: [Char], fillers: Phrases) -> Pairs {
   sorted.sort()
   sorted.dedup()
   Pairs { sorted }
+}
+
+// Says of each character whether it's in a long name, which is a run of letters, digits and spaces.
+fn cover_long_names(text: [Char]) -> List<Bool> {
+  claim result.size == text.size
+
+  var covered = List<Bool>(), letters = 0
+  for at, c in text {
+    if folding.is_alphabetic(c) {
+      letters += 1
+    } else if not c.is_digit() and c != ' ' {
+      covered.grow_to(at, letters >= long_name_letters)
+      covered.push(false)
+      letters = 0
+    }
+  }
+
+  covered.grow_to(text.size, letters >= long_name_letters)
+  covered
 }
 
 // Returns how many of the two wordings' pairs are in both, as a percentage that's rounded down.

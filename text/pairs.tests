@@ -21,6 +21,10 @@ test "a wording of one character, or only of fillers, is like itself and no othe
   expect likeness("主播呢", "主播呢?") == 100 and likeness("主播呢", "请问呢") == 0
 }
 
+test "if only long names and fillers are left, they all stay in" {
+  expect likeness("iphone15?", "iPhone15") == 100 and likeness("主播iphone15?", "iphone15?") == 87
+}
+
 test "likeness is the same both ways, and from 0 to 100" (a: Text, b: Text) {
   expect likeness(a, b) == likeness(b, a) and 0 <= likeness(a, b) <= 100
 }
