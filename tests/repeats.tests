@@ -98,8 +98,22 @@ test "a viewer counts once, however many copies they type and whatever comes bet
 
 // Each number is cut in two and put around a cue, so that it's only whole where two copies meet.
 test "a number that two copies make between them is never lost" {
-  number =
-    each("15", "十五", "xl", "2xl", "1.5", "1-5", "1/5", "-5", ">=¥5", "几十", "一米六", "3点5")
+  number = each(
+    "15",
+    "十五",
+    "xl",
+    "2xl",
+    "1.5",
+    "1-5",
+    "1/5",
+    "-5",
+    ">=¥5",
+    "几十",
+    "第5",
+    "第一",
+    "一米六",
+    "3点5",
+  )
   chars = number.chars.map(c => "{c}")
   loosest = Settings { ..replay_settings, tuning: Tuning { min_likeness: 1 } }
   for cut in 1..chars.size {
