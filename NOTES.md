@@ -13,8 +13,7 @@
   酒红色 merges with 玫红色, and 红颜色 with 黑颜色, unless the shop lists them.
 - **Is any character before 色 a color?** We chose yes, as the ticket says, even punctuation. So
   有色差吗 is apart from 会不会色差, and 主播，色差大吗 from 色差大吗. That only splits a count.
-- **How far should the lists of words around a number go?** These pairs still merge: 第2件 and 2件,
-  5美元 and 5欧元, 胸90 and 腰90, 120斤不到 and 120斤, 超过了120斤 and 120斤. An everyday word can also
+- **How far should the lists of words around a number go?** These pairs still merge: 5美元 and 5欧元, 胸90 and 腰90, 120斤不到 and 120斤, 超过了120斤 and 120斤. An everyday word can also
   hide a size, so 大家庭装 merges with 家庭装, and 周一下单 with 周日下单. A shop can list size words
   for these.
 - **Should questions about a product that has left the screen still be shown?** We chose yes, with

@@ -28,7 +28,11 @@ const long_names: List<Text> = ["iphone15", "ipad air"]
 
 // A show uses one of these lists, so that its sizes are few enough to meet often.
 const plain_sizes: List<Text> = ["", "", "", "38", "39", "l"]
-const qualified_sizes: List<Text> = ["38", "第38", "男38", "女38", "童38", "成人38", "不到38", "超过38"]
+
+const qualified_sizes: List<Text> = [
+  "38", "第38", "男38", "女38", "童38", "成人38", "不到38", "超过38",
+]
+
 const colored_sizes: List<Text> = ["", "红色", "黑色", "红色38", "38红色", "38"]
 const named_sizes: List<Text> = ["", "l", "ipad11", "iphone15", "iphone15", "ipad air"]
 const shop_sizes: List<Text> = ["", "", "", "家庭装", "旅行装", "家庭装38"]

@@ -49,8 +49,8 @@ const unit_chars = Set.of(
 // A number can go on after these units, as in 一米一 and 九块一.
 const inner_unit_chars = Set.of("米尺寸斤元块塊毛角点點".char_list())
 
-// These count before a number, alone or together, as in .5, -5, >$20 and 几十.
-const sign_chars = Set.of(".-−+<>≤≥≦≧$¥€£负負几幾".char_list())
+// These count before a number, alone or together, as in .5, -5, >$20, 几十 and 第2.
+const sign_chars = Set.of(".-−+<>≤≥≦≧$¥€£负負几幾第".char_list())
 
 // These count between two numbers, as in 1/2 and 200*230, and are punctuation anywhere else.
 const joiner_chars = Set.of("。·–—~〜/\u{2044}:*×".char_list())
@@ -183,7 +183,8 @@ fn is_number_at(text: [Char], start: Int) -> Bool {
 
   for at in start..text.size {
     if not is_sign_at(text, at) {
-      return is_numeral(text[at]) and everyday_words.longest_prefix(text[at..]) == 0
+      return is_numeral(text[at])
+        and (everyday_words.longest_prefix(text[at..]) == 0 or may_be_in_number(text, at))
     }
 
     if text[start..at].has(text[at]) { return false }
@@ -192,10 +193,12 @@ fn is_number_at(text: [Char], start: Int) -> Bool {
   false
 }
 
-// An = is only a sign as the end of <= or >=, so 身高=160 is the same as 身高160.
+// An = is only a sign as the end of <= or >=, so 身高=160 is the same as 身高160. A dot before 第
+// can't be a decimal point.
 fn is_sign_at(text: [Char], at: Int) -> Bool {
   require 0 <= at < text.size
 
+  if text[at..] is ['.', '第', ..] { return false }
   sign_chars.has(text[at]) or (text[at] == '=' and at > 0 and text[at - 1] is '<' | '>')
 }
 
@@ -228,7 +231,7 @@ fn needs_gap(measures: [Char], text: [Char], at: Int) -> Bool {
   require 0 <= at < text.size
 
   last = measures.last() else return false
-  run_together(last, text[at]) or (is_numeral(last) and is_number_at(text, at))
+  run_together(last, text[at]) or (is_numeral(last) and text[at] != '第' and is_number_at(text, at))
 }
 
 fn known(words: Str) -> Phrases {
