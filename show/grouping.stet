@@ -314,7 +314,25 @@ fn Board.candidates(self, question: Question) -> List<GroupId> {
     }
   }
 
-  @lookup.candidates(question.clues(), question.pairs.fewest_shared(@rules.min_likeness)).keys()
+  clues = question.clues()
+  found = @lookup.candidates(clues, question.pairs.fewest_shared(@rules.min_likeness))
+  prove every id, group in @groups {
+    if belongs_in(question, group, @rules) or is_repeat_in(question, group, @rules) {
+      found.has(id)
+    }
+  } by {
+    spec is_like_first = belongs_in(question, group, @rules)
+    spec alike = if is_like_first { group.first.pairs } else { group.viewers[question.viewer] }
+    prove question.pairs.is_like(alike, @rules.min_likeness)
+    prove question.topic.hash() == group.first.topic.hash()
+    prove every i in 0..clues.size {
+      if alike.sorted.has(question.pairs.sorted[i]) { @lookup.has(id, clues[i]) }
+    }
+
+    prove clues.count(clue => @lookup.has(id, clue)) >= question.pairs.shared_with(alike)
+  }
+
+  found.keys()
 }
 
 fn Board.start_group(edit self, take first: Question, now: Duration) {
