@@ -1,12 +1,18 @@
 // Finds the one question in a comment that's typed several times over, such as 有39吗有39吗.
 
 import ./cues { Cues }
-import ./measures { is_inside_number }
+import ./folding { as_read, fold }
+import ./measures { has_everyday_one, is_inside_number, measures_in }
+import ./numbers { is_copies_of, is_in_number, numbers_in, numbers_join }
+import ./phrases { Phrases }
 
 // If folded text is just two or more copies of a question, with or without gaps after them, returns
 // the shortest such question. Otherwise returns all of the text.
 pub fn single_copy(text: [Char], cues: Cues) -> [Char] {
   claim result == text or (text.starts_with(result) and cues.kind_of(result) == :question)
+
+  // It has all of the text's numbers, and no others.
+  claim has_numbers_of(text, result, false) and has_numbers_of(text, result, true)
 
   // Each copy has an equal share of what isn't a gap, so even a huge text has few sizes to try.
   total = text.count(c => not is_gap(c))
@@ -23,30 +29,86 @@ pub fn single_copy(text: [Char], cues: Cues) -> [Char] {
 
     // Its cue may be in the gap, as in 有39?有39?.
     with_ending = text[..piece.size + ending]
+    proof gap_adds_nothing(text, piece.size, with_ending.size, false)
+    proof gap_adds_nothing(text, piece.size, with_ending.size, true)
     if cues.kind_of(with_ending) == :question { return with_ending }
   }
 
   text
 }
 
+// Two comments that could be merged have the same numbers, as their viewers typed them, though each
+// may have them several times over.
+pub proof fn numbers_stay_apart(a: Str, b: Str, cues: Cues, shop_size_words: Phrases) {
+  spec one_a = single_copy(fold(a), cues)
+  spec one_b = single_copy(fold(b), cues)
+  spec with_one = not has_everyday_one(one_a) and not has_everyday_one(one_b)
+  claim if measures_in(one_a, shop_size_words) == measures_in(one_b, shop_size_words) {
+    has_numbers_of(as_read(a), one_a, with_one) and has_numbers_of(as_read(b), one_a, with_one)
+  }
+}
+
+// Whether a text's numbers are just those of a piece, once or several times over.
+spec fn has_numbers_of(text: [Char], piece: [Char], with_one: Bool) -> Bool {
+  is_copies_of(numbers_in(text, with_one), numbers_in(piece, with_one))
+}
+
 // If the text is just copies of its first `size` characters, returns how much of the gap after the
 // first copy follows all the others too.
 fn ending_of_copies(text: [Char], size: Int) -> Size? {
   require 0 < size <= text.size
-  claim if result is some(ending) { size + ending <= text.size }
+  claim if result is some(ending) {
+    size + ending <= text.size and text[size..size + ending].all(is_gap)
+  }
+
+  claim if result is not none {
+    has_numbers_of(text, text[..size], false) and has_numbers_of(text, text[..size], true)
+  }
 
   opening = gap_size(text)  // Every copy has this, as in ?有39吗?有39吗.
-  var start = 0, ending = text[size..]
+  var start = 0, ending = gap_size(text[size..])
   while start < text.size {
+    invariant 0 <= start <= text.size and ending <= gap_size(text[size..])
+    invariant start == 0 or has_numbers_of(text[..start], text[..size], false)
+    invariant start == 0 or has_numbers_of(text[..start], text[..size], true)
+
     if not text[start..].starts_with(text[..size]) or is_inside_number(text, start) { return none }
     end = start + size
     gap_end = end + gap_size(text[end..])
-    start = if gap_end == text.size { gap_end } else { gap_end - opening }
-    if start < end { return none }
-    ending = ending.common_prefix(text[end..start])
+    next = if gap_end == text.size { gap_end } else { gap_end - opening }
+    if next < end { return none }
+    proof next_copy(text, size, start, next, false)
+    proof next_copy(text, size, start, next, true)
+    ending = text[size..size + ending].common_prefix(text[end..next]).size
+    start = next
   }
 
-  ending.size
+  ending
+}
+
+// One more copy at `start`, and a gap up to `next`, add the piece's numbers once more.
+proof fn next_copy(text: [Char], size: Int, start: Int, next: Int, with_one: Bool) {
+  require 0 <= start and 0 < size and start + size <= next <= text.size
+  require text[start..start + size] == text[..size]
+  require every at in start + size..next { is_gap(text[at]) }
+  require start == 0 or has_numbers_of(text[..start], text[..size], with_one)
+  require start == 0
+    or not (is_in_number(text[start - 1], with_one) and is_in_number(text[start], with_one))
+  claim has_numbers_of(text[..next], text[..size], with_one)
+
+  gap_adds_nothing(text, start + size, next, with_one)
+  prove text[..start + size] == text[..start] + text[..size]
+  numbers_join(text[..start], text[..size], with_one)
+}
+
+proof fn gap_adds_nothing(text: [Char], start: Int, end: Int, with_one: Bool) {
+  require 0 <= start <= end <= text.size, every at in start..end { is_gap(text[at]) }
+  claim numbers_in(text[..end], with_one) == numbers_in(text[..start], with_one)
+
+  if start < end {
+    prove not is_in_number(text[end - 1], with_one)
+    gap_adds_nothing(text, start, end - 1, with_one)
+  }
 }
 
 // Returns the size of the gap that the text starts with.

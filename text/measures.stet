@@ -6,7 +6,7 @@
 //
 // Each list has its words in both simplified and traditional characters.
 
-import ./folding { as_read, fold, is_alphabetic, is_numeral, is_wording, run_together }
+import ./folding { is_alphabetic, is_numeral, is_wording, run_together }
 import ./numbers { is_in_number, keeps_numbers, next_char, numbers_in, one_more }
 import ./phrases { Phrases }
 
@@ -105,16 +105,8 @@ pub fn measures_in(text: [Char], shop_size_words: Phrases) -> List<Char> {
   measures
 }
 
-// Two comments that could be merged have the same numbers, as their viewers typed them.
-pub proof fn numbers_stay_apart(a: Str, b: Str, shop_size_words: Phrases) {
-  spec with_one = not has_everyday_one(fold(a)) and not has_everyday_one(fold(b))
-  claim if measures_in(fold(a), shop_size_words) == measures_in(fold(b), shop_size_words) {
-    numbers_in(as_read(a), with_one) == numbers_in(as_read(b), with_one)
-  }
-}
-
 // Whether the text has a word such as 一下 that isn't the end of a number, as it is in 十一下单.
-spec fn has_everyday_one(text: [Char]) -> Bool {
+pub spec fn has_everyday_one(text: [Char]) -> Bool {
   any at, c in text {
     c == '一'
       and everyday_words.longest_prefix(text[at..]) > 0

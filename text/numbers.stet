@@ -64,3 +64,25 @@ pub proof fn one_more(text: [Char], c: Char) {
       }
   }
 }
+
+// Whether `all` is just `one`, once or several times over.
+pub spec fn is_copies_of(all: [Char], one: [Char]) -> Bool {
+  if one.size == 0 or all.size <= one.size { return all == one }
+  all[all.size - one.size..] == one and is_copies_of(all[..all.size - one.size], one)
+}
+
+// Two texts keep their own numbers when they're joined, unless one runs from the first to the next.
+pub proof fn numbers_join(first: [Char], next: [Char], with_one: Bool) {
+  require not (ends_in_number(first, with_one)
+    and next.size > 0
+    and is_in_number(next[0], with_one))
+  claim numbers_in(first + next, with_one)
+    == numbers_in(first, with_one) + numbers_in(next, with_one)
+
+  if next.last() is some(last) {
+    spec before = next[..next.size - 1]
+    numbers_join(first, before, with_one)
+    prove first + next == first + before + [last]
+    one_more(first + before, last)
+  }
+}
