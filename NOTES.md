@@ -6,8 +6,8 @@
   about that product are ignored for the rest of the show.
 - **When does a number run from one copy into the next?** We chose: whenever the copies meet inside
   what could be one number, with its signs, as in 1.5, 1/2, -5 and 一米六. So 39码有吗.39码有吗. is
-  compared whole, since it has .39. A unit or a side that only meets a number there doesn't count, so
-  39码怎么抢不到39码怎么抢不到 is doubled.
+  compared whole, since it has .39, even with a space after the dot. A unit or a side that only meets
+  a number there doesn't count, so two copies of 39码怎么抢不到 or of 160穿什么码100斤 are doubled.
 - **Should shades of one color stay apart?** The ticket says that different colors written with 色 are
   never merged, and also that a color is the one character before 色. We followed the second, so
   酒红色 merges with 玫红色, and 红颜色 with 黑颜色, unless the shop lists them.

@@ -72,6 +72,7 @@ const pieces = [
   "？有39吗",
   "主播，身高160 体重120穿什么码",
   "色差大吗",
+  "160穿什么码100斤",
   "第2件多少钱",
   "39码怎么抢不到",
   "男款有吗😀",
@@ -113,6 +114,7 @@ test "a number that two copies make between them is never lost" {
     "第一",
     "一米六",
     "3点5",
+    "1米65",
   )
   chars = number.chars.map(c => "{c}")
   loosest = Settings { ..replay_settings, tuning: Tuning { min_likeness: 1 } }

@@ -209,9 +209,15 @@ pub fn is_inside_number(text: [Char], at: Int) -> Bool {
 fn is_link_at(text: [Char], at: Int) -> Bool {
   require 0 <= at < text.size
 
+  if not is_between_numerals(text, at) { return false }
   c = text[at]
-  (c is '.' | '-' | '−' | '+' or joiner_chars.has(c) or inner_unit_chars.has(c))
-    and is_between_numerals(text, at)
+
+  // Three digits after a unit are a new number, as in 100斤160.
+  if inner_unit_chars.has(c) {
+    return text[at + 1..].first_items(3).count(Char.is_digit) < 3
+  }
+
+  c is '.' | '-' | '−' | '+' or joiner_chars.has(c)
 }
 
 fn is_between_numerals(text: [Char], at: Int) -> Bool {
