@@ -1,9 +1,6 @@
 # Notes
 
 ## Open questions about the spec
-- **May a viewer who asks again much later count again?** The spec says that a repeat counts once, and
-  gives no time. We chose never: once a viewer was counted in a question that was shown, their repeats
-  about that product are ignored for the rest of the show.
 - **When does a number run from one copy into the next?** We chose: whenever the copies meet inside
   what could be one number, with its signs, as in 1.5, 1/2, -5 and 一米六. So 39码有吗.39码有吗. is
   compared whole, since it has .39, even with a space after the dot. A unit or a side that only meets
@@ -13,19 +10,6 @@
   酒红色 merges with 玫红色, and 红颜色 with 黑颜色, unless the shop lists them.
 - **Is any character before 色 a color?** We chose yes, as the ticket says, even punctuation. So
   有色差吗 is apart from 会不会色差, and 主播，色差大吗 from 色差大吗. That only splits a count.
-- **How far should the lists of words around a number go?** These pairs still merge: 5美元 and 5欧元, 胸90 and 腰90, 120斤不到 and 120斤, 超过了120斤 and 120斤. An everyday word can also
-  hide a size, so 大家庭装 merges with 家庭装, and 周一下单 with 周日下单. A shop can list size words
-  for these.
-- **Should questions about a product that has left the screen still be shown?** We chose yes, with
-  their own product's id, since viewers who watch behind are still asking about it.
-- **Are 120 and 一百二十 the same number?** We chose no. Numbers are compared as written, because a
-  wrong merge breaks a rule, and a missed one only splits a count.
-- **Are 超过120 and 超過120 the same number?** We chose yes, since they're one word in two spellings.
-- **Is 不到 or 超过 part of a number that starts with a sign, as in 不到-5度 and 超过¥100?** We chose
-  yes, since the sign is part of the number.
-- **Does the 女 of 欧美女装 or 完美女款 count?** We chose no: it never does straight after 美. Such a
-  question stays apart from one about men's sizes, but can merge with one that names nobody. A shop
-  can list 女装 or 女款 as a size word.
 
 ## Rules that must always hold
 1. Every question that I'm shown is something a viewer really wrote, word for word.
@@ -39,6 +23,9 @@
    popularity and waiting time.
 
 ## Other rules
+- Once a viewer was counted in a question that was shown, their repeats of it about that product are
+  ignored for the rest of the show.
+- A question about a product that has left the screen is still shown, with its own product's id.
 - Of several groups that a question matches, it joins the most alike, and of equals the oldest.
 - Of groups with equal priority, the oldest is released first.
 - 、 is a comma between copies. Whether a doubled comment is a question or a cheer goes by all of it.
@@ -54,10 +41,16 @@
 - Times are rounded down to whole microseconds before they're compared.
 - Sizes and numbers have to come in the same order, with the same units and labels, so 120斤 isn't
   merged with a bare 120. The exception is 码: 39码 is the same as 39.
+- Numbers are compared as written, so 120 isn't 一百二十.
+- A sign belongs to its number, and so does 第, so a side counts in 不到-5度, 超过¥100 and 超过第2.
+- Unlisted words around a number are the shop's to list. Until it does, 5美元 merges with 5欧元, 胸90
+  with 腰90, and 120斤不到 or 超过了120斤 with 120斤. An everyday word can also hide a size, so 大家庭装
+  merges with 家庭装, and 周一下单 with 周日下单.
 - Words for a side of a number are compared as written, so 不超过120 isn't merged with 没超过120, nor
   超过120 with 大于120 or 有没有超过120.
 - 男, 女, 童, 成人 and colors have their place in that order, so 男码42 isn't merged with 42男码. They
   take no unit of their own, so 男款, 男码 and 男士 are the same size, and 黑色款 is 黑色.
+- 女 never counts straight after 美, even in 欧美女装, unless the shop lists a word such as 女装.
 - Common words that only look like a number or a size, such as 一下 and 大家, don't count as one.
   Where the 一 could also end a number, the whole word counts, so 一米七一般 is merged with neither
   一米七 nor 一米七一. Before 下单 it does end the number.
