@@ -68,17 +68,18 @@ fn ending_of_copies(text: [Char], size: Int) -> Size? {
   opening = gap_size(text)  // Every copy has this, as in ?有39吗?有39吗.
   var start = 0, ending = gap_size(text[size..])
   while start < text.size {
-    invariant 0 <= start <= text.size and ending <= gap_size(text[size..])
-    invariant start == 0 or has_numbers_of(text[..start], text[..size], false)
-    invariant start == 0 or has_numbers_of(text[..start], text[..size], true)
+    // All before `start` is copies and gaps, so it has the piece's numbers, with or without 一.
+    invariant start == 0
+      or (has_numbers_of(text[..start], text[..size], false)
+        and has_numbers_of(text[..start], text[..size], true))
 
     if not text[start..].starts_with(text[..size]) or is_inside_number(text, start) { return none }
     end = start + size
     gap_end = end + gap_size(text[end..])
     next = if gap_end == text.size { gap_end } else { gap_end - opening }
     if next < end { return none }
-    proof next_copy(text, size, start, next, false)
-    proof next_copy(text, size, start, next, true)
+    proof next_copy(text, size, start, next, false)  // Without 一.
+    proof next_copy(text, size, start, next, true)   // With it.
     ending = text[size..size + ending].common_prefix(text[end..next]).size
     start = next
   }
@@ -97,7 +98,6 @@ proof fn next_copy(text: [Char], size: Int, start: Int, next: Int, with_one: Boo
   claim has_numbers_of(text[..next], text[..size], with_one)
 
   gap_adds_nothing(text, start + size, next, with_one)
-  prove text[..start + size] == text[..start] + text[..size]
   numbers_join(text[..start], text[..size], with_one)
 }
 

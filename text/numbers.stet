@@ -47,9 +47,6 @@ pub proof fn next_char(kept: [Char], text: [Char], at: Int, is_touching: Bool, w
 
   claim if holds and not is_touching { keeps_numbers(kept + [' '] + [c], done, true, with_one) }
   claim if holds and not is_in_number(c, with_one) { keeps_numbers(kept, done, false, with_one) }
-
-  prove done == text[..at] + [c] and not is_in_number(' ', with_one)
-  one_more(kept + [' '], c)
 }
 
 pub proof fn one_more(text: [Char], c: Char) {
@@ -82,7 +79,5 @@ pub proof fn numbers_join(first: [Char], next: [Char], with_one: Bool) {
   if next.last() is some(last) {
     spec before = next[..next.size - 1]
     numbers_join(first, before, with_one)
-    prove first + next == first + before + [last]
-    one_more(first + before, last)
   }
 }
