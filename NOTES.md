@@ -1,19 +1,14 @@
 # Notes
 
 ## Open questions about the spec
-- **When does a number run from one copy into the next?** We chose: whenever the copies meet inside
-  what could be one number, with its signs, as in 1.5, 1/2, -5 and 一米六. So 39码有吗.39码有吗. is
-  compared whole, since it has .39, even with a space after the dot. A unit or a side that only meets
-  a number there doesn't count, so two copies of 39码怎么抢不到 or of 160穿什么码100斤 are doubled.
-- **Should shades of one color stay apart?** The ticket says that different colors written with 色 are
-  never merged, and also that a color is the one character before 色. We followed the second, so
-  酒红色 merges with 玫红色, and 红颜色 with 黑颜色, unless the shop lists them.
-- **Is any character before 色 a color?** We chose yes, as the ticket says, even punctuation. So
-  有色差吗 is apart from 会不会色差, and 主播，色差大吗 from 色差大吗. That only splits a count.
+- **When are two answers' wordings equally alike?** We chose: when their likeness is the same whole
+  percentage, rounded down, as it is for groups. So 85.7% ties with 85.1%, and the product's answer or
+  the newest then wins.
 
 ## Rules that must always hold
 1. Every question that I'm shown is something a viewer really wrote, word for word.
-2. Questions with different sizes, numbers or colors written with 色 are never merged.
+2. Questions with different sizes, numbers or colors are never merged. A color is just the one
+   character before 色.
 3. I'm never shown questions faster than the pace that I chose.
 4. One viewer repeating a question counts once, even if they double it or send something like their
    own counted comment. Their question about another size is no repeat.
@@ -21,15 +16,31 @@
    about another product.
 6. When my pace allows a question and one is waiting, I get one: the one with the best mix of
    popularity and waiting time.
+7. A viewer is only given an answer that's in force, and that matches their own question, with its
+   product, sizes, numbers and colors.
+8. No viewer is given the same answer twice.
+9. I'm never shown a question that matches an answer in force.
 
 ## Other rules
+- Answers are numbered from 1 in the order they're given. One that's refused takes no number.
+- An answer's text is blank if it has only spaces, of any width, and invisible characters.
+- A viewer who has been given the winning answer is a repeat, and doesn't get the next best. Two
+  answers with the same text are still two answers, so a viewer may get both.
+- A viewer of a closed group gets the answer that closed it, even if an older one is more alike.
+- A viewer whose counted comment matches a new answer gets nothing if their group's first comment
+  doesn't. They stay in its count, and are answered if they ask again.
 - Once a viewer was counted in a question that was shown, their repeats of it about that product are
-  ignored for the rest of the show.
+  ignored for the rest of the show, unless an answer matches them.
 - A question about a product that has left the screen is still shown, with its own product's id.
 - Of several groups that a question matches, it joins the most alike, and of equals the oldest.
 - Of groups with equal priority, the oldest is released first.
 - 、 is a comma between copies. Whether a doubled comment is a question or a cheer goes by all of it.
-- A repeat doesn't keep a question from going stale. If it's dropped unshown, its viewers may ask again.
+- A number runs from one copy into the next whenever they meet inside what could be one number, with
+  its signs, as in 1.5, 1/2, -5 and 一米六. So 39码有吗.39码有吗. is compared whole, even with a space
+  after the dot. A unit or a side that only meets a number there doesn't count, so two copies of
+  39码怎么抢不到 or of 160穿什么码100斤 are doubled.
+- A repeat doesn't keep a question from going stale. If it's dropped unshown, or closed by an answer,
+  its viewers may ask again.
 - A viewer who asks during the cooldown isn't counted, and may ask again after it. The cooldown runs
   by their own video, so it ends later for someone who is further behind.
 - A viewer whose lag reaches back before the digest started is taken to see the product of time 0.
@@ -50,6 +61,9 @@
   超过120 with 大于120 or 有没有超过120.
 - 男, 女, 童, 成人 and colors have their place in that order, so 男码42 isn't merged with 42男码. They
   take no unit of their own, so 男款, 男码 and 男士 are the same size, and 黑色款 is 黑色.
+- 酒红色 merges with 玫红色, and 红颜色 with 黑颜色, unless the shop lists them.
+- Any character before 色 is a color, even punctuation. So 有色差吗 is apart from 会不会色差, and
+  主播，色差大吗 from 色差大吗.
 - 女 never counts straight after 美, even in 欧美女装, unless the shop lists a word such as 女装.
 - Common words that only look like a number or a size, such as 一下 and 大家, don't count as one.
   Where the 一 could also end a number, the whole word counts, so 一米七一般 is merged with neither
