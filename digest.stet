@@ -8,6 +8,7 @@ pub module
 // A panic would cost the server all that the Digest holds.
 must only panic explicitly
 
+import ./show/answers { AnswerId, Answers, Wording }
 import ./show/grouping {
   belongs_in, differ_only_at, is_joined_by, is_started_by, keeps_viewers, Board, Group, GroupId,
   Percent, Question, Rules, Topic,
@@ -64,14 +65,30 @@ export fn Tuning.usual() -> Tuning { Tuning {} }
 // is behind, if the server knows.
 pub data Comment { viewer: Text, text: Text, lag: Duration? = none }
 
+// What the server should reply to a question, so that the host needn't be shown it.
+pub data Answer {
+  // Viewers get this word for word.
+  text: Text,
+
+  // One or more ways to ask the question. Each is read as a comment would be.
+  wordings: List<Text>,
+
+  // The product that it's for, or none if it's for the whole show.
+  product: Text?,
+}
+
+// An answer to send to one viewer.
+pub data Reply { id: AnswerId, text: Text }
+
 // What became of a comment.
 pub type Outcome =
   | started     // It's the first of a new group.
   | joined      // It was counted in a waiting group.
-  | repeated    // Its viewer has already been counted for this question.
+  | repeated    // Its viewer has already been counted for this question, or given its answer.
   | just_shown  // The host has only just been shown this question.
   | cheer
-  | chatter  // It's neither a question nor a cheer.
+  | chatter          // It's neither a question nor a cheer.
+  | answered(Reply)  // It matches an answer, which the server should send to its viewer.
 
 // A question for the host to read.
 pub data Release {
@@ -96,6 +113,9 @@ pub table Problem   | message: Str {
   no_question_cues  | "at least one question cue is needed"
   blank_phrase      | "a cue, a filler or a size word is blank"
   clock_went_back   | "a tick can't be earlier than the one before"
+  no_wordings       | "an answer needs at least one wording"
+  not_a_question    | "each wording of an answer must be a question"
+  blank_answer      | "an answer's text is blank"
 }
 
 Problem is Shown {
@@ -112,6 +132,7 @@ pub type Digest {
   now: Duration = 0s,
   timeline: Timeline,
   board: Board,
+  answers: Answers,
   pacer: Pacer,
 
   // Every comment that has been accepted.
@@ -245,6 +266,7 @@ export fn Digest.new(settings: Settings) -> Digest fails Problem {
     usual_lag: lag,
     timeline: Timeline.new(),
     board: Board.new(Rules { min_likeness: percent, viewer_worth, patience, cooldown }),
+    answers: Answers.new(percent),
     pacer: Pacer.new(pace_of(settings.per_minute)),
   }
 }
@@ -362,12 +384,34 @@ export fn Digest.add_comment(edit self, comment: Comment) -> Outcome fails Probl
 
   pairs = Pairs.of(single, @fillers)
   question = Question { viewer: comment.viewer, text: comment.text, topic, pairs }
+  if @answers.best_for(question) is some(id) {
+    if not @answers.give_to(id, comment.viewer) { return :repeated }
+    return :answered(Reply { id, text: @answers.in_force[id].text })
+  }
+
   match @board.place(question, @now, seen_at) {
     :started => :started
     :joined => :joined
     :repeated => :repeated
     :just_shown => :just_shown
   }
+}
+
+// Puts an answer in force at once, and returns an id that's never used again.
+export fn Digest.give_answer(edit self, answer: Answer) -> AnswerId fails Problem {
+  if answer.wordings.is_empty() { fail :no_wordings }
+  if answer.wordings.any(text => @cues.kind_of(folding.fold(text)) != :question) {
+    fail :not_a_question
+  }
+
+  if folding.fold(answer.text).is_empty() { fail :blank_answer }
+
+  wordings = answer.wordings.map(text => Wording {
+    topic: Topic { product: answer.product, measures: measures_of(text, @cues, @size_words) },
+    pairs: pairs_of(text, @cues, @fillers),
+  })
+
+  @answers.add(answer.text, wordings)
 }
 
 // Moves the clock to `now`, which is the time since the digest was started. Returns the next

@@ -1,0 +1,100 @@
+// Checks that the host can answer a question once, for everyone who asks it.
+
+import digest { Answer, Comment, Digest, Outcome, Release, Reply, Settings, Tuning }
+import ./chat { new_show, replay_settings, say }
+
+// Gives an answer, and returns the outcome that a viewer who asks for it should get.
+fn answer(edit show: Digest, wordings: List<Text>, text: Str, product: Text? = "coat") -> Outcome {
+  :answered(Reply { id: show.give_answer(Answer { text, wordings, product }), text })
+}
+
+test "each viewer who asks gets the answer once, and the host isn't shown them" {
+  var show = new_show()
+  a = answer(edit show, ["多少钱", "什么价"], "到手199元！")
+  expect say(edit show, "ann", "主播多少钱啊") == a
+  expect say(edit show, "bo", "卖多少钱") == a
+  expect say(edit show, "cy", "什么价什么价") == a
+  expect say(edit show, "ann", "什么价") == :repeated
+  expect say(edit show, "dee", "2件多少钱") == :started
+  expect show.tick(1s) is some(Release { text: "2件多少钱", count: 1, .. })
+  expect show.tick(20s) is none
+}
+
+test "an answer is only for its own sizes, numbers and colors" {
+  var show = new_show()
+  a = answer(edit show, ["身高160体重120斤穿什么码"], "M码")
+  b = answer(edit show, ["黑色什么时候发货"], "明天")
+  expect say(edit show, "ann", "身高160，体重120斤穿什么码呀") == a
+  expect say(edit show, "bo", "黑色的什么时候发货") == b
+  expect say(edit show, "cy", "身高160体重130斤穿什么码") == :started
+  expect say(edit show, "dee", "红色什么时候发货") == :started
+}
+
+test "a viewer gets the answer for the product that they saw" {
+  var show = new_show()
+  a = answer(edit show, ["多少钱"], "199元")
+  b = answer(edit show, ["多少钱"], "59元", "scarf")
+  expect show.tick(30s) is none
+  show.show_product("scarf")
+  expect show.tick(32s) is none
+  expect say(edit show, "ann", "多少钱") == a
+  expect show.add_comment(Comment { viewer: "bo", text: "多少钱", lag: 0s }) == b
+  expect show.tick(40s) is none
+  expect say(edit show, "ann", "多少钱") == b
+  show.show_product("hat")
+  expect show.tick(50s) is none
+  expect say(edit show, "cy", "多少钱") == :started
+}
+
+test "a higher minimum likeness applies to answers too" {
+  var show = new_show(Settings { ..replay_settings, tuning: Tuning { min_likeness: 90 } })
+  a = answer(edit show, ["多少钱"], "199元")
+  expect say(edit show, "ann", "多少钱呢") == a
+  expect say(edit show, "bo", "卖多少钱") == :started
+}
+
+test "a lower minimum likeness doesn't, and the whole show includes times with no product" {
+  var show = Digest.new(Settings { ..replay_settings, tuning: Tuning { min_likeness: 1 } })
+  a = answer(edit show, ["包邮吗"], "包邮", none)
+  expect say(edit show, "ann", "包邮吗？") == a
+  expect say(edit show, "bo", "新疆包邮吗") == :started
+}
+
+test "an answer is in force at once, even for a viewer who is far behind" {
+  var show = new_show()
+  expect show.tick(1h) is none
+  a = answer(edit show, ["多少钱"], " 199元\n😍 ")
+  expect show.add_comment(Comment { viewer: "ann", text: "多少钱", lag: 30m }) == a
+}
+
+test "a wording is read as a comment would be" {
+  var show = new_show()
+  a = answer(edit show, ["主播，有ＸＬ吗？主播，有xl吗"], "有")
+  expect say(edit show, "ann", "有XL吗") == a
+  expect say(edit show, "bo", "有XXL吗") == :started
+}
+
+test "a cheer or chatter gets no answer, however like a wording it is" {
+  var show = new_show()
+  _ = answer(edit show, ["今天发货?", "真的很好看吗"], "是的")
+  expect say(edit show, "ann", "今天发货") == :chatter
+  expect say(edit show, "bo", "真的很好看") == :cheer
+}
+
+test "an answer that's refused changes nothing" {
+  var show = new_show()
+  good = Answer { text: "199元", wordings: ["多少钱"], product: "coat" }
+  expect say(edit show, "ann", "多少钱") == :started
+  expect show.give_answer(Answer { ..good, wordings: [] }) fails :no_wordings
+  for bad in ["666", "来了", "？", ""] {
+    expect show.give_answer(Answer { ..good, wordings: ["多少钱", bad] }) fails :not_a_question
+  }
+
+  for text in ["", "   ", "\u{3000}\t\n", "\u{200b}"] {
+    expect show.give_answer(Answer { ..good, text }) fails :blank_answer
+  }
+
+  expect say(edit show, "bo", "多少钱") == :joined
+  expect show.tick(1s) is some(Release { text: "多少钱", count: 2, .. })
+  expect answer(edit show, ["多少钱"], "199元") == :answered(Reply { id: 1, text: "199元" })
+}
