@@ -116,6 +116,7 @@ pub table Problem   | message: Str {
   no_wordings       | "an answer needs at least one wording"
   not_a_question    | "each wording of an answer must be a question"
   blank_answer      | "an answer's text is blank"
+  unknown_answer    | "no answer with that id is in force"
 }
 
 Problem is Shown {
@@ -412,6 +413,12 @@ export fn Digest.give_answer(edit self, answer: Answer) -> AnswerId fails Proble
   })
 
   @answers.add(answer.text, wordings)
+}
+
+// Takes an answer out of force, so that it matches nothing.
+export fn Digest.withdraw_answer(edit self, id: AnswerId) fails Problem {
+  if not @answers.in_force.has(id) { fail :unknown_answer }
+  @answers.withdraw(id)
 }
 
 // Moves the clock to `now`, which is the time since the digest was started. Returns the next

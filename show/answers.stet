@@ -58,3 +58,9 @@ pub fn Answers.give_to(edit self, id: AnswerId, viewer: Str) -> Bool {
 
   @in_force[id].given_to.add(viewer)
 }
+
+pub fn Answers.withdraw(edit self, id: AnswerId) {
+  require @in_force.has(id)
+
+  @in_force.swap_remove(id)
+}

@@ -98,3 +98,49 @@ test "an answer that's refused changes nothing" {
   expect show.tick(1s) is some(Release { text: "多少钱", count: 2, .. })
   expect answer(edit show, ["多少钱"], "199元") == :answered(Reply { id: 1, text: "199元" })
 }
+
+fn withdraw(edit show: Digest, answered: Outcome) {
+  :answered(reply) = answered else panic("it came from `answer`")
+  show.withdraw_answer(reply.id)
+}
+
+test "an answer comes before repeats and the cooldown, until it's withdrawn" {
+  var show = new_show()
+  expect say(edit show, "ann", "会起球吗") == :started
+  expect show.tick(1s) is some(Release { text: "会起球吗", .. })
+  a = answer(edit show, ["会起球吗"], "不起球")
+  expect say(edit show, "ann", "会起球吗") == a
+  expect say(edit show, "bo", "会起球吗") == a
+  withdraw(edit show, a)
+  expect withdraw(edit show, a) fails :unknown_answer
+  expect say(edit show, "ann", "会起球吗") == :repeated
+  expect say(edit show, "bo", "会起球吗") == :just_shown
+  expect show.tick(120s) is none
+  expect say(edit show, "bo", "会起球吗") == :started
+}
+
+test "the most alike answer wins, then the product's, then the newest" {
+  var show = new_show()
+  _ = answer(edit show, ["可以包邮吗"], "A", none)
+  b = answer(edit show, ["新疆可以包邮吗"], "B", none)
+  c = answer(edit show, ["可以包邮吗"], "C")
+  d = answer(edit show, ["可以包邮吗"], "D")
+  e = answer(edit show, ["可以包邮吗"], "E", none)
+  expect say(edit show, "ann", "新疆可以包邮吗") == b
+  expect say(edit show, "bo", "可以包邮吗") == d
+  withdraw(edit show, d)
+  expect say(edit show, "bo", "可以包邮吗") == c
+  withdraw(edit show, c)
+  expect say(edit show, "bo", "可以包邮吗") == e
+  expect say(edit show, "bo", "可以包邮吗") == :repeated
+}
+
+test "an id that was never given is refused, and one that's withdrawn isn't used again" {
+  var show = new_show()
+  a = answer(edit show, ["多少钱"], "199元")
+  expect show.withdraw_answer(each(0, 2, -1, Int.max_value())) fails :unknown_answer
+  expect say(edit show, "ann", "多少钱") == a
+  withdraw(edit show, a)
+  b = answer(edit show, ["多少钱"], "199元")
+  expect b != a and say(edit show, "ann", "多少钱") == b
+}
