@@ -8,7 +8,7 @@ pub module
 // A panic would cost the server all that the Digest holds.
 must only panic explicitly
 
-import ./show/answers { AnswerId, Answers, Wording }
+import ./show/answers { closes, waiting_viewers, AnswerId, Answers, Entry, Wording }
 import ./show/grouping {
   belongs_in, differ_only_at, is_joined_by, is_started_by, keeps_viewers, Board, Group, GroupId,
   Percent, Question, Rules, Topic,
@@ -75,6 +75,15 @@ pub data Answer {
 
   // The product that it's for, or none if it's for the whole show.
   product: Text?,
+}
+
+// An answer that has just been put in force.
+pub data Given {
+  // No other answer ever has this id.
+  id: AnswerId,
+
+  // Those who were already waiting for it. The server should send them its text.
+  viewers: List<Text>,
 }
 
 // An answer to send to one viewer.
@@ -398,8 +407,8 @@ export fn Digest.add_comment(edit self, comment: Comment) -> Outcome fails Probl
   }
 }
 
-// Puts an answer in force at once, and returns an id that's never used again.
-export fn Digest.give_answer(edit self, answer: Answer) -> AnswerId fails Problem {
+// Puts an answer in force at once, and closes each waiting group whose first comment matches it.
+export fn Digest.give_answer(edit self, answer: Answer) -> Given fails Problem {
   if answer.wordings.is_empty() { fail :no_wordings }
   if answer.wordings.any(text => @cues.kind_of(folding.fold(text)) != :question) {
     fail :not_a_question
@@ -412,7 +421,11 @@ export fn Digest.give_answer(edit self, answer: Answer) -> AnswerId fails Proble
     pairs: pairs_of(text, @cues, @fillers),
   })
 
-  @answers.add(answer.text, wordings)
+  min_likeness = @answers.min_likeness
+  given_to = waiting_viewers(wordings, @board.groups, min_likeness)
+  @board.drop_where(group => closes(wordings, group, min_likeness))
+  id = @answers.add(Entry { text: answer.text, wordings, given_to })
+  Given { id, viewers: given_to.keys() }
 }
 
 // Takes an answer out of force, so that it matches nothing.

@@ -1,6 +1,6 @@
 // Keeps the host's written answers, and finds the one that a question should get.
 
-import ./grouping { Percent, Question, Topic }
+import ./grouping { Group, GroupId, Percent, Question, Topic }
 import /text/pairs { Pairs }
 
 // This is stricter than grouping, since nobody checks a reply before it's sent.
@@ -11,11 +11,11 @@ pub type AnswerId = Int
 // One way to ask an answer's question. If its topic has no product, it's for the whole show.
 pub data Wording { topic: Topic, pairs: Pairs }
 
-pub data Answer { text: Text, wordings: List<Wording>, given_to: Set<Text> = Set() }
+pub data Entry { text: Text, wordings: List<Wording>, given_to: Set<Text> }
 
 pub type Answers {
   pub readonly min_likeness: Percent,
-  pub readonly in_force: Map<AnswerId, Answer> = Map(),
+  pub readonly in_force: Map<AnswerId, Entry> = Map(),
   pub readonly next_id: AnswerId = 1,
 }
 
@@ -30,10 +30,37 @@ fn Wording.matches(self, topic: Topic, pairs: Pairs, min_likeness: Percent) -> B
     and @pairs.likeness(pairs) >= min_likeness
 }
 
-pub fn Answers.add(edit self, take text: Text, take wordings: List<Wording>) -> AnswerId {
+fn any_matches(wordings: [Wording], topic: Topic, pairs: Pairs, min_likeness: Percent) -> Bool {
+  wordings.any(wording => wording.matches(topic, pairs, min_likeness))
+}
+
+// Whether an answer with these wordings closes the group.
+pub fn closes(wordings: [Wording], group: Group, min_likeness: Percent) -> Bool {
+  group.is_waiting() and any_matches(wordings, group.first.topic, group.first.pairs, min_likeness)
+}
+
+// Returns the viewers of the groups that these wordings close, if their own comment matches too.
+// They're in the order of the groups, and then in the order they were counted.
+pub fn waiting_viewers(
+  wordings: [Wording],
+  groups: Map<GroupId, Group>,
+  min_likeness: Percent,
+) -> Set<Text> {
+  var viewers = Set<Text>()
+  for _, group in groups {
+    if not closes(wordings, group, min_likeness) { continue }
+    for viewer, pairs in group.viewers {
+      if any_matches(wordings, group.first.topic, pairs, min_likeness) { viewers.add(viewer) }
+    }
+  }
+
+  viewers
+}
+
+pub fn Answers.add(edit self, take entry: Entry) -> AnswerId {
   id = @next_id
   @next_id += 1
-  @in_force[id] = Answer { text, wordings }
+  @in_force[id] = entry
   id
 }
 
@@ -41,8 +68,8 @@ pub fn Answers.add(edit self, take text: Text, take wordings: List<Wording>) -> 
 // for the whole show, and then the newest wins.
 pub fn Answers.best_for(self, question: Question) -> AnswerId? {
   var ranks = List<(Int, Bool, AnswerId)>()
-  for id, answer in @in_force {
-    for wording in answer.wordings {
+  for id, entry in @in_force {
+    for wording in entry.wordings {
       if wording.matches(question.topic, question.pairs, @min_likeness) {
         ranks.push((wording.pairs.likeness(question.pairs), wording.topic.product is not none, id))
       }

@@ -351,18 +351,26 @@ pub fn Board.drop_expired(edit self, now: Duration) {
   claim every id, group in @groups { identical((old @groups).get(id), some(group)) }
   claim every id, group in old @groups { @groups.has(id) == not group.has_expired(now, @rules) }
 
+  rules = @rules
+  @drop_where(group => group.has_expired(now, rules))
+}
+
+// Forgets these groups, and keeps the rest in the order that they were started.
+pub fn Board.drop_where(edit self, is_dropped: pure fn(Group) -> Bool) {
+  claim every id, group in @groups { identical((old @groups).get(id), some(group)) }
+  claim every id, group in old @groups { @groups.has(id) == not is_dropped(group) }
+
   for id, group in @groups {
     invariant every other: GroupId, clue: Clue {
       @lookup.has(other, clue)
         == ((old @lookup).has(other, clue)
-          and (_rest.has(other)
-            or not (@groups.get(other) is some(done) and done.has_expired(now, @rules))))
+          and (_rest.has(other) or not (@groups.get(other) is some(done) and is_dropped(done))))
     }
 
-    if group.has_expired(now, @rules) { @lookup.remove(id, group.clues()) }
+    if is_dropped(group) { @lookup.remove(id, group.clues()) }
   }
 
-  @groups.retain((_, group) => not group.has_expired(now, @rules))
+  @groups.retain((_, group) => not is_dropped(group))
 }
 
 // Returns the waiting group with the highest priority, and of equals the one that was started

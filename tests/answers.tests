@@ -3,9 +3,11 @@
 import digest { Answer, Comment, Digest, Outcome, Release, Reply, Settings, Tuning }
 import ./chat { new_show, replay_settings, say }
 
-// Gives an answer, and returns the outcome that a viewer who asks for it should get.
+// Gives an answer that nobody is waiting for, and returns the outcome for a viewer who asks for it.
 fn answer(edit show: Digest, wordings: List<Text>, text: Str, product: Text? = "coat") -> Outcome {
-  :answered(Reply { id: show.give_answer(Answer { text, wordings, product }), text })
+  given = show.give_answer(Answer { text, wordings, product })
+  expect given.viewers.is_empty()
+  :answered(Reply { id: given.id, text })
 }
 
 test "each viewer who asks gets the answer once, and the host isn't shown them" {
@@ -143,4 +145,52 @@ test "an id that was never given is refused, and one that's withdrawn isn't used
   withdraw(edit show, a)
   b = answer(edit show, ["多少钱"], "199元")
   expect b != a and say(edit show, "ann", "多少钱") == b
+}
+
+fn for_coat(wordings: List<Text>) -> Answer { Answer { text: "是的", wordings, product: "coat" } }
+
+test "an answer closes the waiting groups that match, and goes to their viewers who do" {
+  var show = new_show()
+  expect say(edit show, "ann", "包邮吗") == :started
+  expect say(edit show, "bo", "新疆包邮吗") == :joined
+  expect say(edit show, "dee", "包邮么") == :started
+  expect say(edit show, "cy", "请问包邮吗") == :joined
+  expect say(edit show, "ann", "包邮么") == :joined
+  expect say(edit show, "eve", "会起球吗") == :started
+  expect show.give_answer(for_coat(["包邮么", "包邮吗"])).viewers == ["ann", "cy", "dee"]
+  expect say(edit show, "cy", "包邮吗") == :repeated
+  expect say(edit show, "bo", "新疆包邮吗") == :started
+  expect show.tick(1s) is some(Release { text: "会起球吗", count: 1, .. })
+  expect show.tick(11s) is some(Release { text: "新疆包邮吗", count: 1, .. })
+  expect show.tick(21s) is none
+}
+
+test "a group whose first comment doesn't match stays as it is, though a viewer in it does" {
+  var show = new_show()
+  expect say(edit show, "ann", "新疆包邮吗") == :started
+  expect say(edit show, "bo", "包邮吗") == :joined
+  a = answer(edit show, ["包邮吗"], "包邮")
+  expect say(edit show, "bo", "包邮吗") == a
+  expect show.tick(1s) is some(Release { text: "新疆包邮吗", count: 2, .. })
+}
+
+test "only an answer for the whole show closes the groups of other products" {
+  var show = new_show()
+  for (viewer, product) in [("ann", some("hat")), ("bo", none), ("cy", some("coat"))] {
+    show.show_product(product)
+    expect say(edit show, viewer, "包邮吗") == :started
+  }
+
+  expect show.give_answer(for_coat(["包邮吗"])).viewers == ["cy"]
+  expect show.give_answer(Answer { ..for_coat(["包邮吗"]), product: none }).viewers == ["ann", "bo"]
+  expect show.tick(1s) is none
+}
+
+test "a closed group doesn't come back with a withdrawal, and its viewers may ask again" {
+  var show = new_show()
+  expect say(edit show, "ann", "包邮吗") == :started
+  show.withdraw_answer(show.give_answer(for_coat(["包邮吗"])).id)
+  expect show.tick(1s) is none
+  expect say(edit show, "ann", "包邮吗") == :started
+  expect show.tick(1s) is some(Release { count: 1, waited: 0s, .. })
 }
