@@ -1,7 +1,7 @@
 // Compares the Digest with a slow model that shares no code with it, on shows that are made up of
 // a few viewers, products and wordings, so that they overlap often.
 
-import digest { Comment, Digest, Outcome, Release, Settings, Tuning }
+import digest { Answer, Comment, Digest, Given, Outcome, Release, Reply, Settings, Tuning }
 import random
 
 // No two of these phrases can overlap in a comment, so the model finds them with `replace`. One
@@ -55,13 +55,23 @@ data Line {
   lag: Beats?,
 }
 
-type Step = ask(Line) | show(Pick) | wait(Beats) | pace(Pick) | refused_calls
+type Step =
+  | ask(Line)
+  | show(Pick)
+  | wait(Beats)
+  | pace(Pick)
+  | refused_calls
+  | answer(List<Line>, Pick)  // Its wordings, and its product.
+  | withdraw(Pick)            // How many answers ago it was given.
 
 data Show { sizes: List<Text>, min_likeness: Int, is_noisy: Bool = false, beat: Duration = 1s }
 
 // The text is one or more copies of the piece.
 data Asked { viewer: Text, text: Text, piece: Text, size: Text, product: Text?, at: Int }
 data Thread { asks: List<Asked>, shown_at: Int? = none }
+
+// An answer. Its wordings are kept as if a viewer had asked them about its product.
+data Note { id: Int, text: Text, product: Text?, wordings: List<Asked>, is_withdrawn: Bool = false }
 
 // Its times are in beats.
 data Model {
@@ -71,6 +81,10 @@ data Model {
   now: Int = 0,
   changes: List<(Int, Text?)> = [],
   threads: List<Thread> = [],
+  notes: List<Note> = [],
+
+  // Each answer's id, with each viewer who has been given it.
+  sent: List<(Int, Text)> = [],
 }
 
 fn without(text: Str, phrases: [Text]) -> Text {
@@ -102,6 +116,47 @@ fn likeness(a: Asked, b: Asked) -> Int {
   200 * left.count(pair => right.has(pair)) / (left.size + right.size)
 }
 
+// Returns the likeness of the answer's most alike wording, if the question matches the answer.
+fn Model.fit(self, note: Note, asked: Asked) -> Int? {
+  if note.is_withdrawn or (note.product is not none and note.product != asked.product) {
+    return none
+  }
+
+  scores =
+    note.wordings.map(wording => likeness(Asked { ..wording, product: asked.product }, asked))
+  scores.filter(score => score >= 80 and score >= @min_likeness).max()
+}
+
+fn Model.winner(self, asked: Asked) -> Note? {
+  var winner: Note? = none, best = 0
+  for note in reverse @notes {
+    score = @fit(note, asked) else continue
+    is_narrower = winner is some(rival) and rival.product is none and note.product is not none
+    if score > best or (score == best and is_narrower) { (winner, best) = (note, score) }
+  }
+
+  winner
+}
+
+fn Model.answer(edit self, note: Note) -> Given {
+  var viewers = List<Text>(), kept = List<Thread>()
+  for thread in @threads {
+    if thread.shown_at is not none or @fit(note, thread.asks[0]) is none {
+      kept.push(thread)
+      continue
+    }
+
+    for ask in thread.asks {
+      if @fit(note, ask) is not none { viewers.push_unique(ask.viewer) }
+    }
+  }
+
+  @threads = kept
+  @notes.push(note)
+  for viewer in viewers { @sent.push((note.id, viewer)) }
+  Given { id: note.id, viewers }
+}
+
 fn Model.ask(edit self, viewer: Str, text: Str, piece: Str, size: Str, lag: Int) -> Outcome {
   if not is_question(text) {
     return if cheer_cues.any(cheer => text.contains(cheer)) { :cheer } else { :chatter }
@@ -114,6 +169,12 @@ fn Model.ask(edit self, viewer: Str, text: Str, piece: Str, size: Str, lag: Int)
   }
 
   asked = Asked { viewer, text, piece, size, product, at: @now }
+  if @winner(asked) is some(note) {
+    if @sent.has((note.id, asked.viewer)) { return :repeated }
+    @sent.push((note.id, asked.viewer))
+    return :answered(Reply { id: note.id, text: note.text })
+  }
+
   counted = @threads.flat_map(thread => thread.asks.filter(earlier => earlier.viewer == viewer))
   if counted.any(earlier => likeness(earlier, asked) >= @min_likeness) { return :repeated }
 
@@ -170,6 +231,13 @@ fn Show.write(self, line: Line) -> (Text, Text) {
   (text, if ending == "666" { "{size} 666" } else { size })
 }
 
+fn Show.asked(self, line: Line, product: Text?, at: Int) -> Asked {
+  (piece, size) = @write(line)
+  gap = if @is_noisy { "," } else { "" }
+  text = piece + "{gap}{piece}".repeat([0, 0, 0, 0, 1, 2][line.copies % 6])
+  Asked { viewer: "viewer {line.viewer}", text, piece, size, product, at }
+}
+
 fn compare(steps: [Step], show: Show) {
   Show { min_likeness, beat, .. } = show
   speed = 1s / beat
@@ -194,10 +262,7 @@ fn compare(steps: [Step], show: Show) {
   for step in steps {
     match step {
       :ask(line) => {
-        viewer = "viewer {line.viewer}"
-        (piece, size) = show.write(line)
-        gap = if show.is_noisy { "," } else { "" }
-        text = piece + "{gap}{piece}".repeat([0, 0, 0, 0, 1, 2][line.copies % 6])
+        Asked { viewer, text, piece, size, .. } = show.asked(line, none, model.now)
         outcome = real.add_comment(Comment { viewer, text, lag: line.lag.map(lag => lag * beat) })
         expect (text, outcome) == (text, model.ask(viewer, text, piece, size, line.lag else 3))
       }
@@ -218,6 +283,30 @@ fn compare(steps: [Step], show: Show) {
         expect real.add_comment(early) fails :negative_duration
         expect real.tick(model.now * beat - 1us) fails :clock_went_back
         expect real.set_pace(0) fails :bad_pace
+        blank = Answer { text: " ", wordings, product: none }
+        expect real.give_answer(blank) fails :blank_answer
+      }
+      :answer(lines, number) => {
+        (id, product) = (model.notes.size + 1, products[number % products.size])
+        asks = lines.map(line => show.asked(line, product, model.now))
+        answer = Answer { text: "answer {id}", wordings: asks.map(ask => ask.text), product }
+        if asks.is_empty() {
+          expect real.give_answer(answer) fails :no_wordings
+        } else if not answer.wordings.all(text => is_question(text)) {
+          expect real.give_answer(answer) fails :not_a_question
+        } else {
+          expected = model.answer(Note { id, text: answer.text, product, wordings: asks })
+          expect real.give_answer(answer) == expected
+        }
+      }
+      :withdraw(age) => {
+        id = model.notes.size - age
+        if edit model.notes.get(id - 1) is some(note) and not note.is_withdrawn {
+          note.is_withdrawn = true
+          real.withdraw_answer(id)
+        } else {
+          expect real.withdraw_answer(id) fails :unknown_answer
+        }
       }
     }
   }
@@ -249,6 +338,22 @@ fn busy_steps(seed: Int) -> List<Step> {
   steps
 }
 
+// A busy show in which some comments become the wordings of answers, most of which don't last.
+fn answered_steps(seed: Int) -> List<Step> {
+  var rng = random.new(seed + 100), steps = List<Step>(), lines = List<Line>()
+  for step in busy_steps(seed) {
+    steps.push(step)
+    if step is :ask(line) { lines.push(line) }
+    match rng.below(100) {
+      0..=3 => steps.push(:answer(copy lines.last_items(rng.below(5)), rng.below(3)))
+      4..=11 => steps.push(:withdraw(rng.below(8)))
+      else => {}
+    }
+  }
+
+  steps
+}
+
 test "a short show agrees with the model" (steps: List<Step>) {
   compare(steps, Show {
     sizes: each(plain_sizes, qualified_sizes, colored_sizes),
@@ -269,4 +374,14 @@ test "a long show with cheers, fillers and fractions of a second agrees with the
   (seed, beat) = each((4, 333_333us), (5, 7ms), (6, 1us))
   sizes = each(plain_sizes, shop_sizes, colored_sizes, named_sizes)
   compare(busy_steps(seed), Show { sizes, min_likeness: each(40, 65, 100), is_noisy: true, beat })
+}
+
+test "a long show with answers and withdrawals agrees with the model" {
+  sizes = each(plain_sizes, colored_sizes)
+  compare(answered_steps(each(0..4)), Show { sizes, min_likeness: each(1, 65, 85, 100) })
+}
+
+test "a long and noisy show with answers and withdrawals agrees with the model" {
+  sizes = each(plain_sizes, shop_sizes, named_sizes)
+  compare(answered_steps(each(4..8)), Show { sizes, min_likeness: each(40, 65), is_noisy: true })
 }
