@@ -67,11 +67,28 @@ type Outcome uint8
 const (
 	Started   Outcome = C.digest_Outcome_started    // It's the first of a new group.
 	Joined    Outcome = C.digest_Outcome_joined     // It was counted in a waiting group.
-	Repeated  Outcome = C.digest_Outcome_repeated   // Its viewer was already counted for this.
+	Repeated  Outcome = C.digest_Outcome_repeated   // Its viewer was already counted or answered.
 	JustShown Outcome = C.digest_Outcome_just_shown // The host has only just been shown this.
 	Cheer     Outcome = C.digest_Outcome_cheer      // It's cheering.
 	Chatter   Outcome = C.digest_Outcome_chatter    // It's neither a question nor a cheer.
+	Answered  Outcome = C.digest_Outcome_answered   // It matches an answer, so it has a Reply.
 )
+
+// An Answer is what the server should reply to a question, so that the host needn't be shown it.
+type Answer struct {
+	Text     string   // Viewers get this word for word.
+	Wordings []string // One or more ways to ask the question. Each is read as a comment would be.
+	Product  string   // The product that it's for, or "" if it's for the whole show.
+}
+
+// An AnswerID names one answer of a Digest. They count up from 1.
+type AnswerID int64
+
+// A Reply is an answer to send to one viewer.
+type Reply struct {
+	ID   AnswerID
+	Text string
+}
 
 // A Release is a question for the host to read.
 type Release struct {
@@ -151,7 +168,7 @@ func (d *Digest) SetPace(perMinute int) error {
 func (d *Digest) ShowProduct(product string) error {
 	var loan loan
 	defer loan.end()
-	input := C.digest_TextOrNone{is_some: product != "", value: loan.text(product)}
+	input := loan.product(product)
 	if loan.err != nil {
 		return loan.err
 	}
@@ -160,29 +177,103 @@ func (d *Digest) ShowProduct(product string) error {
 	})
 }
 
-// AddComment takes in a line of chat, and says what became of it.
+// AddComment takes in a line of chat, and says what became of it. A server that gives answers should
+// call AddCommentWithReply, since a viewer is only Answered once.
 func (d *Digest) AddComment(comment Comment) (Outcome, error) {
+	outcome, _, err := d.AddCommentWithReply(comment)
+	return outcome, err
+}
+
+// AddCommentWithReply is AddComment, but also returns what the server should send to the viewer.
+// That's nil unless the outcome is Answered.
+func (d *Digest) AddCommentWithReply(comment Comment) (Outcome, *Reply, error) {
 	var loan loan
 	defer loan.end()
 	input := C.digest_Comment{viewer: loan.text(comment.Viewer), text: loan.text(comment.Text)}
 	if loan.err != nil {
-		return Chatter, loan.err
+		return Chatter, nil, loan.err
 	}
 	if comment.Lag != nil {
 		input.lag = C.digest_DurationOrNone{is_some: true, value: cDuration(*comment.Lag)}
 	}
 
-	var result C.digest_OutcomeOrProblem
+	outcome := Chatter
+	var reply *Reply
+	var problem error
 	err := d.call(func() C.digest_TryStatus {
-		return C.digest_try_Digest_add_comment(d.heap, d.handle, &input, &result)
+		var result C.digest_OutcomeOrProblem
+		status := C.digest_try_Digest_add_comment(d.heap, d.handle, &input, &result)
+		if status != C.digest_RETURNED {
+			return status
+		}
+		if result.kind == C.digest_OutcomeOrProblem_failed {
+			problem = Problem(result.anon0[0])
+			return status
+		}
+
+		found := (*C.digest_Outcome)(unsafe.Pointer(&result.anon0))
+		if outcome = Outcome(found.kind); outcome != Answered {
+			return status
+		}
+		answered := (*C.digest_Reply)(unsafe.Pointer(&found.anon0))
+		reply = &Reply{ID: AnswerID(answered.id), Text: goString(answered.text)}
+		return C.digest_try_drop_Outcome(d.heap, found)
 	})
 	if err != nil {
-		return Chatter, err
+		return Chatter, nil, err
 	}
-	if result.kind == C.digest_OutcomeOrProblem_failed {
-		return Chatter, Problem(result.anon0[0])
+	return outcome, reply, problem
+}
+
+// GiveAnswer puts an answer in force at once, and closes each waiting group whose first comment
+// matches it. The server should send its text to the viewers that are returned.
+func (d *Digest) GiveAnswer(answer Answer) (id AnswerID, viewers []string, err error) {
+	var loan loan
+	defer loan.end()
+	input := C.digest_Answer{
+		text:     loan.text(answer.Text),
+		wordings: loan.texts(answer.Wordings),
+		product:  loan.product(answer.Product),
 	}
-	return Outcome(result.anon0[0]), nil
+	if loan.err != nil {
+		return 0, nil, loan.err
+	}
+
+	var problem error
+	err = d.call(func() C.digest_TryStatus {
+		var result C.digest_GivenOrProblem
+		status := C.digest_try_Digest_give_answer(d.heap, d.handle, &input, &result)
+		if status != C.digest_RETURNED {
+			return status
+		}
+		if result.kind == C.digest_GivenOrProblem_failed {
+			problem = Problem(result.anon0[0])
+			return status
+		}
+
+		given := (*C.digest_Given)(unsafe.Pointer(&result.anon0))
+		id = AnswerID(given.id)
+		for _, viewer := range unsafe.Slice(given.viewers.data, given.viewers.size) {
+			viewers = append(viewers, goString(viewer))
+		}
+		return C.digest_try_drop_Given(d.heap, given)
+	})
+	if err != nil {
+		return 0, nil, err
+	}
+	return id, viewers, problem
+}
+
+// WithdrawAnswer takes an answer out of force, so that it matches nothing.
+func (d *Digest) WithdrawAnswer(id AnswerID) error {
+	var result C.digest_NothingOrProblem
+	err := d.call(func() C.digest_TryStatus {
+		return C.digest_try_Digest_withdraw_answer(d.heap, d.handle, C.int64_t(id), &result)
+	})
+	if err == nil && result.kind == C.digest_NothingOrProblem_failed {
+		return Problem(result.anon0[0])
+	}
+	return err
 }
 
 // Tick moves the clock to now, which is the time since New, as time.Since gives it. It returns the
@@ -273,6 +364,10 @@ func (l *loan) text(s string) C.digest_Text {
 	data := unsafe.StringData(s)
 	l.pinner.Pin(data)
 	return C.digest_Text{data: (*C.char)(unsafe.Pointer(data)), size: C.size_t(len(s))}
+}
+
+func (l *loan) product(s string) C.digest_TextOrNone {
+	return C.digest_TextOrNone{is_some: s != "", value: l.text(s)}
 }
 
 func (l *loan) texts(list []string) C.digest_TextList {

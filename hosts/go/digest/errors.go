@@ -15,6 +15,10 @@ const (
 	ErrNoQuestionCues   Problem = C.digest_Problem_no_question_cues
 	ErrBlankPhrase      Problem = C.digest_Problem_blank_phrase
 	ErrClockWentBack    Problem = C.digest_Problem_clock_went_back
+	ErrNoWordings       Problem = C.digest_Problem_no_wordings
+	ErrNotAQuestion     Problem = C.digest_Problem_not_a_question
+	ErrBlankAnswer      Problem = C.digest_Problem_blank_answer
+	ErrUnknownAnswer    Problem = C.digest_Problem_unknown_answer
 )
 
 func (p Problem) Error() string { return "digest: " + describe(p) }
