@@ -1,9 +1,14 @@
-// Replay reads the log of a show from standard input, and prints what the host would have seen.
+// Replay reads the log of a show from standard input, and prints what the host would have seen,
+// and the replies that viewers would have been sent.
 //
 // Each line starts with the second at which it happened, and is one of these:
 //
 //	12 product ID
 //	13 say VIEWER TEXT
+//	14 answer [PRODUCT] WORDING|WORDING => TEXT
+//	15 withdraw NUMBER
+//
+// An answer with [] is for the whole show. Answers are numbered from 1, in the order of the log.
 package main
 
 import (
@@ -85,10 +90,41 @@ func (s *show) play(line string) error {
 		return s.digest.ShowProduct(rest)
 	case "say":
 		viewer, text, _ := strings.Cut(rest, " ")
-		_, err := s.digest.AddComment(digest.Comment{Viewer: viewer, Text: text})
+		_, reply, err := s.digest.AddCommentWithReply(digest.Comment{Viewer: viewer, Text: text})
+		if reply != nil {
+			s.send(viewer, *reply)
+		}
 		return err
+	case "answer":
+		return s.answer(rest)
+	case "withdraw":
+		id, err := strconv.ParseInt(rest, 10, 64)
+		if err != nil {
+			return fmt.Errorf("%q isn't an answer's number", rest)
+		}
+		return s.digest.WithdrawAnswer(digest.AnswerID(id))
 	}
-	return fmt.Errorf("%q isn't product or say", event)
+	return fmt.Errorf("%q isn't product, say, answer or withdraw", event)
+}
+
+func (s *show) answer(line string) error {
+	rest, opens := strings.CutPrefix(line, "[")
+	product, rest, closes := strings.Cut(rest, "] ")
+	wordings, text, hasText := strings.Cut(rest, " => ")
+	if !opens || !closes || !hasText {
+		return fmt.Errorf("%q isn't [PRODUCT] WORDING|WORDING => TEXT", line)
+	}
+
+	answer := digest.Answer{Text: text, Wordings: strings.Split(wordings, "|"), Product: product}
+	id, viewers, err := s.digest.GiveAnswer(answer)
+	for _, viewer := range viewers {
+		s.send(viewer, digest.Reply{ID: id, Text: text})
+	}
+	return err
+}
+
+func (s *show) send(viewer string, reply digest.Reply) {
+	fmt.Fprintf(s.out, "%5v @%s #%d %s\n", s.now, viewer, reply.ID, reply.Text)
 }
 
 func (s *show) tickUntil(end time.Duration) error {

@@ -45,6 +45,44 @@ func TestBadLinesAreNamed(t *testing.T) {
 	}
 }
 
+func TestBadAnswerLinesAreNamed(t *testing.T) {
+	for _, bad := range []string{
+		"answer hat] 多少钱 => 59元", "answer [hat 多少钱 => 59元", "answer [hat] 多少钱 59元",
+		"answer [hat] 多少钱|666 => 59元", "answer [hat] 多少钱 =>  ", "withdraw 2", "withdraw one",
+	} {
+		err := replay(strings.NewReader("5 answer [] 包邮吗 => 包邮\n6 "+bad), io.Discard, 6)
+		if err == nil || !strings.HasPrefix(err.Error(), "line 2: ") {
+			t.Errorf("%q gave %v", bad, err)
+		}
+	}
+}
+
+func TestSampleAnswers(t *testing.T) {
+	log, err := os.ReadFile("answers.txt")
+	if err != nil {
+		t.Fatal(err)
+	}
+	want := `
+   3s [羊毛大衣] ×1 会起球吗
+   6s @桃子 #2 到手199元！
+   6s @木木 #2 到手199元！
+   7s @阿杰 #2 到手199元！
+   9s @圆圆 #1 全国包邮，偏远地区除外
+  13s [羊毛大衣] ×1 新疆包邮吗
+  31s [羊毛大衣] ×1 多少钱
+`
+	if got := replayed(t, string(log), 6); "\n"+got != want {
+		t.Fatalf("got\n%s\nand wanted%s", got, want)
+	}
+}
+
+func TestAnswerIsPrintedWordForWord(t *testing.T) {
+	got := replayed(t, "0 product red hat\n0 answer [red hat] 多 少 钱 => [a|b] =>  c \n0 say ann 多少钱\n", 6)
+	if want := "   0s @ann #1 [a|b] =>  c \n"; got != want {
+		t.Fatalf("got %q, and wanted %q", got, want)
+	}
+}
+
 // replayed returns what a short log prints, which takes a moment unless something is wrong.
 func replayed(t *testing.T, log string, pace int) string {
 	t.Helper()
