@@ -1,6 +1,7 @@
 // Keeps the host's written answers, and finds the one that a question should get.
 
 import ./grouping { Group, GroupId, Percent, Question, Topic }
+import ./lookup { Clue, Lookup }
 import /text/pairs { Pairs }
 
 // This is stricter than grouping, since nobody checks a reply before it's sent.
@@ -13,16 +14,33 @@ pub data Wording { topic: Topic, pairs: Pairs }
 
 pub data Entry { text: Text, wordings: List<Wording>, given_to: Set<Text> }
 
+// An answer's id, and the position of one of its wordings.
+type Place = (AnswerId, Int)
+
 pub type Answers {
   pub readonly min_likeness: Percent,
   pub readonly in_force: Map<AnswerId, Entry> = Map(),
   pub readonly next_id: AnswerId = 1,
+  lookup: Lookup<Place> = Lookup.new(),
+
+  // How many pairs the wordings of each topic have, including any that were withdrawn.
+  sizes: Map<Topic, Set<Size>> = Map(),
 }
 
 // `grouping_likeness` is the least that puts two questions in one group.
 pub fn Answers.new(grouping_likeness: Percent) -> Answers {
   Answers { min_likeness: max(grouping_likeness, strict_likeness) }
 }
+
+// Wordings of each size are filed apart, since the size says just how many pairs a match must
+// share. Otherwise 包邮吗 would be compared with the wordings for 新疆包邮吗 and every other
+// region.
+fn clues_of(topic: Topic, size: Size, pairs: Pairs) -> List<Clue> {
+  hash = topic.hash() +% u64(size)
+  pairs.sorted.map(pair => (hash, pair))
+}
+
+fn Wording.clues(self) -> List<Clue> { clues_of(@topic, @pairs.sorted.size, @pairs) }
 
 fn Wording.matches(self, topic: Topic, pairs: Pairs, min_likeness: Percent) -> Bool {
   (@topic.product is none or @topic.product == topic.product)
@@ -60,6 +78,11 @@ pub fn waiting_viewers(
 pub fn Answers.add(edit self, take entry: Entry) -> AnswerId {
   id = @next_id
   @next_id += 1
+  for at, wording in entry.wordings {
+    @lookup.add((id, at), wording.clues())
+    @sizes.get_or_insert(wording.topic, Set()).add(wording.pairs.sorted.size)
+  }
+
   @in_force[id] = entry
   id
 }
@@ -67,16 +90,30 @@ pub fn Answers.add(edit self, take entry: Entry) -> AnswerId {
 // Returns the answer with the most alike matching wording. Of equals, one for a product beats one
 // for the whole show, and then the newest wins.
 pub fn Answers.best_for(self, question: Question) -> AnswerId? {
-  var ranks = List<(Int, Bool, AnswerId)>()
-  for id, entry in @in_force {
-    for wording in entry.wordings {
-      if wording.matches(question.topic, question.pairs, @min_likeness) {
-        ranks.push((wording.pairs.likeness(question.pairs), wording.topic.product is not none, id))
-      }
+  var places = @candidates(Topic { ..question.topic, product: none }, question.pairs)
+  if question.topic.product is not none { places += @candidates(question.topic, question.pairs) }
+  places.retain(place => @wording_at(place).matches(question.topic, question.pairs, @min_likeness))
+  (try places.max_by(place => @wording_at(place).rank(question.pairs, place.0))).0
+}
+
+fn Wording.rank(self, pairs: Pairs, id: AnswerId) -> (Int, Bool, AnswerId) {
+  (@pairs.likeness(pairs), @topic.product is not none, id)
+}
+
+fn Answers.wording_at(self, place: Place) -> read Wording { @in_force[place.0].wordings[place.1] }
+
+// Returns every wording of just this topic that's enough like the pairs, and perhaps some others.
+fn Answers.candidates(self, topic: Topic, pairs: Pairs) -> List<Place> {
+  sizes = @sizes.get(topic) else return []
+  var places = List<Place>()
+  for size in sizes {
+    needed = pairs.fewest_shared_with(size, @min_likeness)
+    if needed <= min(size, pairs.sorted.size) {
+      places += @lookup.candidates(clues_of(topic, size, pairs), needed).keys()
     }
   }
 
-  (try ranks.max()).2
+  places
 }
 
 // Records that a viewer is given an answer. Returns false if they already were.
@@ -89,5 +126,6 @@ pub fn Answers.give_to(edit self, id: AnswerId, viewer: Str) -> Bool {
 pub fn Answers.withdraw(edit self, id: AnswerId) {
   require @in_force.has(id)
 
+  for at, wording in @in_force[id].wordings { @lookup.remove((id, at), wording.clues()) }
   @in_force.swap_remove(id)
 }

@@ -42,7 +42,7 @@ pub data Counted { question: Question, id: GroupId }
 pub type Board {
   pub readonly rules: Rules,
   pub readonly groups: Map<GroupId, Group> = Map(),
-  lookup: Lookup = Lookup.new(),
+  lookup: Lookup<GroupId> = Lookup.new(),
   next_id: GroupId = 0,
 
   // Every question that has been counted, even if its group has since been dropped.
@@ -81,7 +81,7 @@ pub spec fn is_repeat(question: Question, earlier: Question, rules: Rules) -> Bo
 
 pub fn Board.new(rules: Rules) -> Board { Board { rules } }
 
-fn Topic.hash(self) -> u64 {
+pub fn Topic.hash(self) -> u64 {
   var hash = fnv.hash_64(@product else "")
   for c in @measures { hash = fnv.hash_64(u32(Int(c)).le_bytes(), hash) }
   hash

@@ -1,24 +1,25 @@
-// Finds the few groups that a question could match, so that it needn't be compared with them all.
+// Finds the few groups or wordings that a question could match, so that it needn't be compared with
+// them all.
 
 // Stands for one character pair within one topic. Two that collide only cost a wasted comparison.
 pub type Clue = (u64, Int)
 
-pub type Lookup { ids_by_clue: Map<Clue, Set<Int>> = Map() }
+pub type Lookup<Id: Key + Plain> { ids_by_clue: Map<Clue, Set<Id>> = Map() }
 
 // Whether the id is filed under this clue.
-pub spec fn Lookup.has(self, id: Int, clue: Clue) -> Bool {
+pub spec fn Lookup.has(self, id: Id, clue: Clue) -> Bool {
   @ids_by_clue.get(clue) is some(ids) and ids.has(id)
 }
 
-pub fn Lookup.new() -> Lookup { Lookup {} }
+pub fn Lookup.new() -> Lookup<Id> { Lookup {} }
 
-pub fn Lookup.add(edit self, id: Int, clues: [Clue]) {
-  claim every other: Int, sought: Clue {
+pub fn Lookup.add(edit self, id: Id, clues: [Clue]) {
+  claim every other: Id, sought: Clue {
     @has(other, sought) == ((old self).has(other, sought) or (other == id and clues.has(sought)))
   }
 
   for at, clue in clues {
-    invariant every other: Int, sought: Clue {
+    invariant every other: Id, sought: Clue {
       @has(other, sought)
         == ((old self).has(other, sought) or (other == id and clues[..at].has(sought)))
     }
@@ -27,15 +28,15 @@ pub fn Lookup.add(edit self, id: Int, clues: [Clue]) {
   }
 }
 
-pub fn Lookup.remove(edit self, id: Int, clues: [Clue]) {
+pub fn Lookup.remove(edit self, id: Id, clues: [Clue]) {
   proved require clues.all_distinct(clue => clue), every clue in clues { @has(id, clue) }
-  claim every other: Int, sought: Clue {
+  claim every other: Id, sought: Clue {
     @has(other, sought)
       == ((old self).has(other, sought) and not (other == id and clues.has(sought)))
   }
 
   for at, clue in clues {
-    invariant every other: Int, sought: Clue {
+    invariant every other: Id, sought: Clue {
       @has(other, sought)
         == ((old self).has(other, sought) and not (other == id and clues[..at].has(sought)))
     }
@@ -51,9 +52,9 @@ pub fn Lookup.remove(edit self, id: Int, clues: [Clue]) {
 //
 // Such an id can't miss all of any `clues.size - needed + 1` of them, so only that many are looked
 // up. Choosing the rarest skips the pairs that half the chat has in common, such as 多少.
-pub fn Lookup.candidates(self, clues: [Clue], needed: Int) -> Set<Int> {
+pub fn Lookup.candidates(self, clues: [Clue], needed: Int) -> Set<Id> {
   require needed >= 1
-  claim every id: Int {
+  claim every id: Id {
     if clues.count(clue => @has(id, clue)) >= needed { result.has(id) }
   }
 
@@ -63,14 +64,14 @@ pub fn Lookup.candidates(self, clues: [Clue], needed: Int) -> Set<Int> {
 
   by_rarity = clues.sorted_by(clue => @ids_by_clue.get(clue)?.size else 0)
   rarest = by_rarity.first_items(max(clues.size - needed + 1, 0))
-  var found = Set<Int>()
+  var found = Set<Id>()
   for at, clue in rarest {
-    invariant every id: Int { found.has(id) == rarest[..at].any(done => @has(id, done)) }
+    invariant every id: Id { found.has(id) == rarest[..at].any(done => @has(id, done)) }
 
     if @ids_by_clue.get(clue) is some(ids) { found.add_all(ids) }
   }
 
-  prove every id: Int {
+  prove every id: Id {
     if not found.has(id) { clues.count(clue => @has(id, clue)) < needed }
   } by {
     prove rarest.count(clue => @has(id, clue)) == 0

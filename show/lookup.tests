@@ -7,7 +7,7 @@ test "an id with enough of the clues is found" (
   sought: Set<Few>,
   more: Few,
 ) {
-  var lookup = Lookup.new()
+  var lookup = Lookup<Int>.new()
   for id, pairs in stored { lookup.add(id, clues_of(pairs)) }
   found = lookup.candidates(clues_of(sought), more + 1)
   for id, pairs in stored {
@@ -16,13 +16,13 @@ test "an id with enough of the clues is found" (
 }
 
 test "a clue that's everywhere doesn't make everything a candidate" {
-  var lookup = Lookup.new()
+  var lookup = Lookup<Int>.new()
   for id in 1..100 { lookup.add(id, [(0, 0), (0, id)]) }
   expect lookup.candidates([(0, 0), (0, 7)], 2).keys() == [7]
 }
 
 test "removing every id leaves nothing behind" (stored: List<Set<Few>>) {
-  var lookup = Lookup.new()
+  var lookup = Lookup<Int>.new()
   for id, pairs in stored { lookup.add(id, clues_of(pairs)) }
   for id, pairs in stored { lookup.remove(id, clues_of(pairs)) }
   expect lookup.ids_by_clue.is_empty()

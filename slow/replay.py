@@ -35,8 +35,32 @@ def different_question():
     return han(8) + "是多少钱"
 
 
-def replay(program, minutes, write):
+def no_answers():
+    return []
+
+
+def ordinary_answers():
+    """40 wordings for each of 48 products, and 80 for the whole show."""
+    for product in range(48):
+        yield f"[{product}] 多少钱|什么价|红色还有货吗|2件多少钱|第2件多少钱"
+        for _ in range(7):
+            heights = rng.sample(range(150, 190), 5)
+            weight = rng.randrange(80, 180)
+            yield f"[{product}] " + "|".join(f"身高{h}体重{weight}斤穿什么码" for h in heights)
+    yield "[] 包邮吗|什么时候发货"
+    for _ in range(78):
+        yield f"[] {han(rng.randrange(2, 10))}吗"
+
+
+def answers_for_regions():
+    """2,000 wordings that only differ in their first two characters."""
+    return [f"[] {han(2)}包邮吗" for _ in range(2000)]
+
+
+def replay(program, minutes, write, answers=no_answers):
     with tempfile.TemporaryFile("w+", encoding="utf-8") as log:
+        for answer in answers():
+            print(0, "answer", answer, "=> 请看详情页", file=log)
         for second in range(minutes * 60):
             if second % 300 == 0:
                 print(second, "product", second // 300, file=log)
@@ -46,11 +70,12 @@ def replay(program, minutes, write):
 
         began = time.monotonic()
         child = subprocess.Popen([program], stdin=log, stdout=subprocess.PIPE)
-        shown = len(child.stdout.readlines())
+        shown = sum("×".encode() in line for line in child.stdout)
         _, status, usage = os.wait4(child.pid, 0)
         seconds = time.monotonic() - began
 
-    print(f"{write.__name__}, {minutes} minutes: {seconds:.0f} s, {usage.ru_maxrss // 1024} MB")
+    name = f"{write.__name__}, {answers.__name__}"
+    print(f"{name}, {minutes} minutes: {seconds:.0f} s, {usage.ru_maxrss // 1024} MB")
     assert status == 0 and shown >= 6 * minutes and seconds < 60
 
 
@@ -60,3 +85,5 @@ with tempfile.TemporaryDirectory() as folder:
     subprocess.run(["go", "build", "-o", program, "./replay"], cwd="hosts/go", check=True)
     replay(program, 240, ordinary_comment)
     replay(program, 60, different_question)
+    replay(program, 240, ordinary_comment, ordinary_answers)
+    replay(program, 240, ordinary_comment, answers_for_regions)

@@ -103,6 +103,13 @@ pub fn Pairs.fewest_shared(self, likeness: Int) -> Int {
   max((@sorted.size * likeness).ceil_div(200 - likeness), 1)
 }
 
+// The same, for another wording that's known to have `size` pairs.
+pub fn Pairs.fewest_shared_with(self, size: Size, likeness: Int) -> Int {
+  require 1 <= likeness <= 100
+
+  max(((@sorted.size + size) * likeness).ceil_div(200), 1)
+}
+
 // So a question is always like an exact repeat of itself.
 pub proof fn is_like_itself(pairs: Pairs, percent: Int) {
   require pairs.sorted.size > 0, percent <= 100
