@@ -394,7 +394,7 @@ export fn Digest.add_comment(edit self, comment: Comment) -> Outcome fails Probl
 
   pairs = Pairs.of(single, @fillers)
   question = Question { viewer: comment.viewer, text: comment.text, topic, pairs }
-  if @answers.best_for(question) is some(id) {
+  if @answers.best_for(question.topic, question.pairs) is some(id) {
     if not @answers.give_to(id, comment.viewer) { return :repeated }
     return :answered(Reply { id, text: @answers.in_force[id].text })
   }

@@ -1,11 +1,15 @@
 // Keeps the host's written answers, and finds the one that a question should get.
 
-import ./grouping { Group, GroupId, Percent, Question, Topic }
+import ./grouping { Group, GroupId, Percent, Topic }
 import ./lookup { Clue, Lookup }
 import /text/pairs { Pairs }
 
 // This is stricter than grouping, since nobody checks a reply before it's sent.
 const strict_likeness = 80
+
+// A search that compares more wordings than this is worth remembering. Shorter ones would only fill
+// the memory.
+const long_search = 16
 
 pub type AnswerId = Int
 
@@ -25,6 +29,10 @@ pub type Answers {
 
   // How many pairs the wordings of each topic have, including any that were withdrawn.
   sizes: Map<Topic, Set<Size>> = Map(),
+
+  // What the long searches found since the answers last changed. A popular question such as
+  // 什么时候发货 can match the wording for every region.
+  winners: Map<(Topic, Pairs), AnswerId?> = Map(),
 }
 
 // `grouping_likeness` is the least that puts two questions in one group.
@@ -84,16 +92,20 @@ pub fn Answers.add(edit self, take entry: Entry) -> AnswerId {
   }
 
   @in_force[id] = entry
+  @winners.clear()
   id
 }
 
 // Returns the answer with the most alike matching wording. Of equals, one for a product beats one
 // for the whole show, and then the newest wins.
-pub fn Answers.best_for(self, question: Question) -> AnswerId? {
-  var places = @candidates(Topic { ..question.topic, product: none }, question.pairs)
-  if question.topic.product is not none { places += @candidates(question.topic, question.pairs) }
-  places.retain(place => @wording_at(place).matches(question.topic, question.pairs, @min_likeness))
-  (try places.max_by(place => @wording_at(place).rank(question.pairs, place.0))).0
+pub fn Answers.best_for(edit self, topic: Topic, pairs: Pairs) -> AnswerId? {
+  if not @winners.is_empty() and @winners.get((topic, pairs)) is some(winner) { return winner }
+
+  places = @candidates(topic, pairs)
+  matching = places.filter(place => @wording_at(place).matches(topic, pairs, @min_likeness))
+  winner = matching.max_by(place => @wording_at(place).rank(pairs, place.0)).map(place => place.0)
+  if places.size > long_search { @winners[(topic, pairs)] = winner }
+  winner
 }
 
 fn Wording.rank(self, pairs: Pairs, id: AnswerId) -> (Int, Bool, AnswerId) {
@@ -102,8 +114,14 @@ fn Wording.rank(self, pairs: Pairs, id: AnswerId) -> (Int, Bool, AnswerId) {
 
 fn Answers.wording_at(self, place: Place) -> read Wording { @in_force[place.0].wordings[place.1] }
 
-// Returns every wording of just this topic that's enough like the pairs, and perhaps some others.
+// Returns every wording that matches, and perhaps some others.
 fn Answers.candidates(self, topic: Topic, pairs: Pairs) -> List<Place> {
+  for_show = @candidates_in(Topic { ..topic, product: none }, pairs)
+  if topic.product is none { for_show } else { for_show + @candidates_in(topic, pairs) }
+}
+
+// The same, of the wordings that have exactly this topic.
+fn Answers.candidates_in(self, topic: Topic, pairs: Pairs) -> List<Place> {
   sizes = @sizes.get(topic) else return []
   var places = List<Place>()
   for size in sizes {
@@ -128,4 +146,5 @@ pub fn Answers.withdraw(edit self, id: AnswerId) {
 
   for at, wording in @in_force[id].wordings { @lookup.remove((id, at), wording.clues()) }
   @in_force.swap_remove(id)
+  @winners.clear()
 }

@@ -31,3 +31,24 @@ test "a withdrawn wording isn't compared" {
   answers.withdraw(1)
   expect answers.candidates(topic, asked).is_empty()
 }
+
+test "only a long search is remembered, and only until the answers change" {
+  var answers = for_regions("什么时候发货")
+  bare = pairs_in("什么时候发货")
+  expect answers.best_for(topic, pairs_in("\u{6000}州包邮吗")) is none
+  expect answers.winners.is_empty()
+  for _ in 0..2 {
+    expect answers.best_for(topic, bare) == 100 and answers.winners.size == 1
+  }
+
+  expect answers.best_for(Topic { ..topic, measures: ['3'] }, bare) is none
+
+  answers.withdraw(100)
+  expect answers.best_for(topic, bare) == 99
+
+  coat = Topic { ..topic, product: "coat" }
+  wordings: List<Wording> = [Wording { topic: coat, pairs: bare }]
+  expect answers.best_for(coat, bare) == 99
+  expect answers.add(Entry { text: "明天", wordings, given_to: Set() }) == 101
+  expect answers.best_for(coat, bare) == 101 and answers.best_for(topic, bare) == 99
+}

@@ -53,8 +53,8 @@ def ordinary_answers():
 
 
 def answers_for_regions():
-    """2,000 wordings that only differ in their first two characters."""
-    return [f"[] {han(2)}包邮吗" for _ in range(2000)]
+    """2,000 wordings with two stems. Half of them match a bare 什么时候发货."""
+    return [f"[] {han(2)}{stem}" for stem in ["包邮吗", "什么时候发货"] for _ in range(1000)]
 
 
 def replay(program, minutes, write, answers=no_answers):
