@@ -8,13 +8,14 @@ pub module
 // A panic would cost the server all that the Digest holds.
 must only panic explicitly
 
-import ./show/answers { closes, waiting_viewers, AnswerId, Answers, Entry, Wording }
+import ./show/answers { closes, waiting_viewers, Answers, Entry }
 import ./show/grouping {
   belongs_in, differ_only_at, is_joined_by, is_started_by, keeps_viewers, Board, Group, GroupId,
   Percent, Question, Rules, Topic,
 }
 import ./show/pacing { Pacer, PerMinute }
 import ./show/products { Change, Timeline }
+import ./show/wordings { AnswerId, Wording }
 import ./text/copies { single_copy }
 import ./text/cues { Cues }
 import ./text/folding
@@ -421,10 +422,10 @@ export fn Digest.give_answer(edit self, answer: Answer) -> Given fails Problem {
     pairs: pairs_of(text, @cues, @fillers),
   })
 
-  min_likeness = @answers.min_likeness
+  min_likeness = @answers.wordings.min_likeness
   given_to = waiting_viewers(wordings, @board.groups, min_likeness)
   @board.drop_where(group => closes(wordings, group, min_likeness))
-  id = @answers.add(Entry { text: answer.text, wordings, given_to })
+  id = @answers.add(Entry { text: answer.text, given_to }, wordings)
   Given { id, viewers: given_to.keys() }
 }
 
