@@ -26,6 +26,11 @@ pub spec fn Pairs.is_like(self, other: Pairs, percent: Int) -> Bool {
     and 200 * @shared_with(other) >= percent * (@sorted.size + other.sorted.size)
 }
 
+// That percentage, rounded down.
+pub spec fn Pairs.percent_like(self, other: Pairs) -> Int {
+  200 * @shared_with(other) / max(@sorted.size + other.sorted.size, 1)
+}
+
 // Punctuation, emoji, filler words and long names are left out. If that leaves one character, it's
 // paired with itself, and if it would leave none, the fillers and names stay.
 pub fn Pairs.of(text: [Char], fillers: Phrases) -> Pairs {
@@ -71,6 +76,7 @@ fn cover_long_names(text: [Char]) -> List<Bool> {
 // This is the Dice coefficient.
 pub fn Pairs.likeness(self, other: Pairs) -> Int {
   claim every percent in 1..=100 { (result >= percent) == other.is_like(self, percent) }
+  claim result == other.percent_like(self)
 
   var mine = 0, theirs = 0, in_both = 0
   while mine < @sorted.size and theirs < other.sorted.size {
@@ -106,6 +112,14 @@ pub fn Pairs.fewest_shared(self, likeness: Int) -> Int {
 // The same, for another wording that's known to have `size` pairs.
 pub fn Pairs.fewest_shared_with(self, size: Size, likeness: Int) -> Int {
   require 1 <= likeness <= 100
+  claim result >= 1
+  claim every other: Pairs {
+    if other.sorted.size == size and @is_like(other, likeness) {
+      result <= @shared_with(other) <= min(size, @sorted.size)
+    }
+  } by {
+    shares_at_most_all(self, other)
+  }
 
   max(((@sorted.size + size) * likeness).ceil_div(200), 1)
 }
