@@ -8,7 +8,7 @@ pub module
 // A panic would cost the server all that the Digest holds.
 must only panic explicitly
 
-import ./show/answers { closes, waiting_viewers, Answers, Entry }
+import ./show/answers { closes, is_closed_by, is_waiting_in, waiting_viewers, Answers, Entry }
 import ./show/grouping {
   belongs_in, differ_only_at, is_joined_by, is_started_by, keeps_viewers, Board, Group, GroupId,
   Percent, Question, Rules, Topic,
@@ -154,15 +154,14 @@ pub type Digest {
   }
   claim every _, group in @board.groups {
     group.first.topic.measures == measures_of(group.first.text, @cues, @size_words)
+      and group.first.pairs == pairs_of(group.first.text, @cues, @fillers)
   }
 
-  // Everyone in a count wrote a comment with the sizes and numbers of the one that's shown.
+  // Everyone in a count wrote a comment with the sizes and numbers of the one that's shown. The
+  // wording that's kept for them is that comment's.
   claim every _, group in @board.groups {
-    every viewer, _ in group.viewers {
-      any comment in @heard {
-        comment.viewer == viewer
-          and measures_of(comment.text, @cues, @size_words) == group.first.topic.measures
-      }
+    every viewer, own in group.viewers {
+      was_asked(@heard, viewer, group.first.topic.measures, own, @cues, @size_words, @fillers)
     }
   }
 
@@ -182,6 +181,13 @@ pub type Digest {
 
   claim 0s <= @now and every _, group in @board.groups { 0s <= group.first_asked <= @now }
 
+  claim @answers.wordings.min_likeness == max(@board.rules.min_likeness, 80)
+
+  // No waiting question matches an answer that's in force.
+  claim every _, group in @board.groups {
+    if group.shown_at is none { not @answers.covers(group.first.topic, group.first.pairs) }
+  }
+
   // What each method leaves alone, including any method that's added later.
   claim every method {
     identical((@cues, @fillers, @size_words), old (@cues, @fillers, @size_words))
@@ -191,7 +197,11 @@ pub type Digest {
 
   claim every method except [tick] { @now == old @now }
   claim every method except [show_product] { identical(@timeline, old @timeline) }
-  claim every method except [add_comment, tick] { identical(@board, old @board) }
+  claim every method except [add_comment, give_answer, tick] { identical(@board, old @board) }
+  claim every method except [add_comment, give_answer, withdraw_answer] {
+    identical(@answers, old @answers)
+  }
+
   claim every method except [tick, set_pace] { identical(@pacer, old @pacer) }
   claim every method except [add_comment] {
     @heard == old @heard and identical(@board.counted, old @board.counted)
@@ -205,6 +215,22 @@ spec fn is_sent_again(question: Question, earlier: Question) -> Bool {
 
 spec fn was_written(comments: [Comment], viewer: Str, text: Str) -> Bool {
   any comment in comments { comment.viewer == viewer and comment.text == text }
+}
+
+spec fn was_asked(
+  comments: [Comment],
+  viewer: Str,
+  measures: [Char],
+  pairs: Pairs,
+  cues: Cues,
+  size_words: Phrases,
+  fillers: Phrases,
+) -> Bool {
+  any comment in comments {
+    comment.viewer == viewer
+      and measures_of(comment.text, cues, size_words) == measures
+      and pairs_of(comment.text, cues, fillers) == pairs
+  }
 }
 
 fn measures_of(text: Str, cues: Cues, size_words: Phrases) -> List<Char> {
@@ -246,6 +272,8 @@ export fn Digest.new(settings: Settings) -> Digest fails Problem {
     result.now == 0s
       and result.timeline.changes.is_empty()
       and result.board.groups.is_empty()
+      and result.answers.in_force.is_empty()
+      and result.answers.sent.size == 0
       and result.pacer.last_release is none
   }
 
@@ -312,13 +340,27 @@ export fn Digest.add_comment(edit self, comment: Comment) -> Outcome fails Probl
   spec on_show = (old @timeline).product_at(seen)
   spec asked = question_of(comment, on_show, old @cues, old @size_words, old @fillers)
 
-  // Each outcome is given for its own reason. So a question is counted, unless its viewer already
-  // was, or the host has just been shown it.
+  spec known = old @answers
+  spec has_answer = kind == :question and known.covers(asked.topic, asked.pairs)
+
+  // Each outcome is given for its own reason. So a question is counted, unless it has an answer,
+  // its viewer already was, or the host has just been shown it.
   claim if succeeds {
     (result == :cheer) == (kind == :cheer) and (result == :chatter) == (kind == :chatter)
   }
 
-  claim if succeeds and kind == :question {
+  claim if succeeds and has_answer {
+    any id, entry in known.in_force {
+      known.is_winner(id, asked.topic, asked.pairs)
+        and if known.sent.has((id, comment.viewer)) {
+          result == :repeated
+        } else {
+          result == :answered(Reply { id, text: entry.text })
+        }
+    }
+  }
+
+  claim if succeeds and kind == :question and not has_answer {
     if was.has_counted(asked) {
       result == :repeated
     } else if was.has_just_shown(asked, seen) {
@@ -328,7 +370,26 @@ export fn Digest.add_comment(edit self, comment: Comment) -> Outcome fails Probl
     }
   }
 
+  // A viewer is only given an answer that's in force and matches their question, and only once.
+  claim if succeeds and result is :answered(reply) {
+    not known.sent.has((reply.id, comment.viewer))
+      and known.in_force.get(reply.id)?.text == reply.text
+      and any place, wording in known.wordings.all {
+        place.0 == reply.id
+          and (wording.topic.product is none or wording.topic.product == on_show)
+          and wording.topic.measures == asked.topic.measures
+          and asked.pairs.is_like(wording.pairs, 80)
+      }
+  }
+
   // Each outcome says just what changed.
+  claim @answers.keeps_all_but(known, none) and @answers.next_id == known.next_id
+  claim if succeeds and result is :answered(reply) {
+    @answers.sent == known.sent + [(reply.id, comment.viewer)]
+  } else {
+    @answers.sent == known.sent
+  }
+
   claim if succeeds and result is not :started | :joined { identical(@board, was) }
   claim if succeeds and result == :started {
     any id, group in @board.groups {
@@ -400,6 +461,21 @@ export fn Digest.add_comment(edit self, comment: Comment) -> Outcome fails Probl
     return :answered(Reply { id, text: @answers.in_force[id].text })
   }
 
+  prove identical(question, asked)
+  prove was_asked(
+    @heard, comment.viewer, asked.topic.measures, asked.pairs, @cues, @size_words, @fillers,
+  ) by {
+    prove @heard[@heard.size - 1] == comment
+    prove measures_of(comment.text, @cues, @size_words) == asked.topic.measures
+    prove pairs_of(comment.text, @cues, @fillers) == asked.pairs
+  }
+
+  prove every _, group in @board.groups {
+    every viewer, own in group.viewers {
+      was_asked(@heard, viewer, group.first.topic.measures, own, @cues, @size_words, @fillers)
+    }
+  }
+
   match @board.place(question, @now, seen_at) {
     :started => :started
     :joined => :joined
@@ -410,6 +486,44 @@ export fn Digest.add_comment(edit self, comment: Comment) -> Outcome fails Probl
 
 // Puts an answer in force at once, and closes each waiting group whose first comment matches it.
 export fn Digest.give_answer(edit self, answer: Answer) -> Given fails Problem {
+  claim fails
+    == (answer.wordings.is_empty()
+      or (any text in answer.wordings { (old @cues).kind_of(folding.fold(text)) != :question })
+      or folding.fold(answer.text).is_empty())
+  claim if fails { identical(self, old self) }
+
+  spec was = old @board
+  spec known = old @answers
+  spec percent = known.wordings.min_likeness
+  spec asked = wordings_of(answer, old @cues, old @size_words, old @fillers)
+
+  // It's in force under a new id, and no other answer changes.
+  claim if succeeds {
+    result.id == known.next_id
+      and @answers.next_id == result.id + 1
+      and @answers.has(result.id, answer.text, asked)
+      and @answers.keeps_all_but(known, result.id)
+  }
+
+  // It closes the waiting groups that match, and leaves the rest as they were.
+  claim every id, group in @board.groups { identical(was.groups.get(id), some(group)) }
+  claim if succeeds {
+    every id, group in was.groups { @board.groups.has(id) != is_closed_by(asked, group, percent) }
+  }
+
+  // It goes to just those of their viewers whose own comment matches, once each.
+  claim if succeeds {
+    every viewer: Text {
+      result.viewers.has(viewer)
+        == any _, group in was.groups { is_waiting_in(viewer, group, asked, percent) }
+    }
+  }
+
+  claim if succeeds { result.viewers.all_distinct(viewer => viewer) }
+  claim if succeeds {
+    @answers.sent == known.sent + result.viewers.map(viewer => (result.id, viewer))
+  }
+
   if answer.wordings.is_empty() { fail :no_wordings }
   if answer.wordings.any(text => @cues.kind_of(folding.fold(text)) != :question) {
     fail :not_a_question
@@ -417,20 +531,42 @@ export fn Digest.give_answer(edit self, answer: Answer) -> Given fails Problem {
 
   if folding.fold(answer.text).is_empty() { fail :blank_answer }
 
-  wordings = answer.wordings.map(text => Wording {
-    topic: Topic { product: answer.product, measures: measures_of(text, @cues, @size_words) },
-    pairs: pairs_of(text, @cues, @fillers),
-  })
-
+  wordings = wordings_of(answer, @cues, @size_words, @fillers)
   min_likeness = @answers.wordings.min_likeness
   given_to = waiting_viewers(wordings, @board.groups, min_likeness)
   @board.drop_where(group => closes(wordings, group, min_likeness))
   id = @answers.add(Entry { text: answer.text, given_to }, wordings)
+
+  // Each wording in force is one of these, which fit no group that's left, or was in force already.
+  prove every place, wording in @answers.wordings.all {
+    if place.0 == id { wordings.has(wording) } else { known.wordings.all.get(place) == wording }
+  }
+
   Given { id, viewers: given_to.keys() }
+}
+
+fn wordings_of(answer: Answer, cues: Cues, size_words: Phrases, fillers: Phrases) -> List<Wording> {
+  // Each is read as a comment would be.
+  claim result.size == answer.wordings.size
+  claim every at, text in answer.wordings {
+    result[at].topic.product == answer.product
+      and result[at].topic.measures == measures_of(text, cues, size_words)
+      and result[at].pairs == pairs_of(text, cues, fillers)
+  }
+
+  answer.wordings.map(text => Wording {
+    topic: Topic { product: answer.product, measures: measures_of(text, cues, size_words) },
+    pairs: pairs_of(text, cues, fillers),
+  })
 }
 
 // Takes an answer out of force, so that it matches nothing.
 export fn Digest.withdraw_answer(edit self, id: AnswerId) fails Problem {
+  claim fails == not (old @answers).in_force.has(id)
+  claim if fails { identical(self, old self) } else { not @answers.in_force.has(id) }
+  claim @answers.keeps_all_but(old @answers, id)
+  claim @answers.next_id == old @answers.next_id and @answers.sent == old @answers.sent
+
   if not @answers.in_force.has(id) { fail :unknown_answer }
   @answers.withdraw(id)
 }
@@ -442,6 +578,14 @@ export fn Digest.tick(edit self, now: Duration) -> Release? fails Problem {
   claim if fails { identical(self, old self) } else { @now == now }
   claim if succeeds and result is some(release) {
     was_written(old @heard, release.viewer, release.text)
+  }
+
+  // The host is never shown a question that matches an answer in force.
+  claim if succeeds and result is some(release) {
+    not @answers.covers(
+      Topic { product: release.product, measures: measures_of(release.text, @cues, @size_words) },
+      pairs_of(release.text, @cues, @fillers),
+    )
   }
 
   // The pacer is asked about every release, and told of it.

@@ -89,6 +89,7 @@ pub fn Answers.withdraw(edit self, id: AnswerId) {
 
 pub fn Answers.best_for(edit self, topic: Topic, pairs: Pairs) -> AnswerId? {
   claim if result is some(id) { @is_winner(id, topic, pairs) } else { not @covers(topic, pairs) }
+  claim if result is some(id) { @in_force.has(id) }
   claim identical(@wordings.all, old @wordings.all)
 
   @wordings.best_for(topic, pairs)
@@ -99,6 +100,7 @@ pub fn Answers.give_to(edit self, id: AnswerId, viewer: Text) -> Bool {
   require @in_force.has(id)
   claim result == not (old @sent).has((id, viewer))
   claim @sent == if result { old @sent + [(id, viewer)] } else { old @sent }
+  claim @in_force.has(id)
   claim @keeps_all_but(old self, none)
 
   is_new = @in_force[id].given_to.add(viewer)

@@ -273,12 +273,13 @@ pub fn Board.place(
     }
   }
 
-  // Nobody but its viewer is added to a count.
+  // Nobody but its viewer is added to a count, and nobody's wording changes.
   claim every id, group in @groups {
-    every viewer, _ in group.viewers {
-      (viewer == asked.viewer and group.first.topic == asked.topic)
+    every viewer, own in group.viewers {
+      (viewer == asked.viewer and own == asked.pairs and group.first.topic == asked.topic)
         or (was.groups.has(id)
           and was.groups[id].viewers.has(viewer)
+          and was.groups[id].viewers[viewer] == own
           and was.groups[id].first.topic == group.first.topic)
     }
   }
