@@ -213,10 +213,6 @@ fn Wordings.candidates_of_size(self, topic: Topic, size: Size, pairs: Pairs) -> 
     if wording.is_sought(topic, size, pairs, @min_likeness) { found.has(place) }
   } by {
     prove wording.topic.hash() == topic.hash()
-    prove every i in 0..clues.size {
-      if wording.pairs.sorted.has(pairs.sorted[i]) { @lookup.has(place, clues[i]) }
-    }
-
     prove clues.count(clue => @lookup.has(place, clue)) >= pairs.shared_with(wording.pairs)
   }
 
