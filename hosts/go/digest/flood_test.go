@@ -92,3 +92,31 @@ func TestHugeComment(t *testing.T) {
 	wantOutcome(t, d, Comment{Viewer: "bo", Text: text + "呢"}, Joined)
 	wantRelease(t, d, 0, &Release{text, "ann", 2, "", 0})
 }
+
+// One answer has 2,000 wordings, and closes a group of 20,000 viewers.
+func TestHugeAnswer(t *testing.T) {
+	d := start(t, settings)
+	rng := rand.New(rand.NewSource(1))
+	huge := randomHan(rng, 350_000) + "吗"
+	answer := Answer{Text: strings.Repeat("好", 350_000), Wordings: []string{huge}}
+	for range 1998 {
+		answer.Wordings = append(answer.Wordings, randomHan(rng, 2)+"包邮吗")
+	}
+	answer.Wordings = append(answer.Wordings, "多少钱")
+
+	waiting := []string{"ann"}
+	wantOutcome(t, d, Comment{Viewer: "ann", Text: huge}, Started)
+	wantOutcome(t, d, Comment{Viewer: "ann", Text: "多少钱"}, Started)
+	for number := range 20_000 {
+		waiting = append(waiting, fmt.Sprint(number))
+		wantOutcome(t, d, Comment{Viewer: fmt.Sprint(number), Text: "多少钱"}, Joined)
+	}
+
+	reply := wantGiven(t, d, answer, waiting...)
+	wantReply(t, d, Comment{Viewer: "bo", Text: huge + "呢"}, reply)
+	wantReply(t, d, Comment{Viewer: "cy", Text: answer.Wordings[1000]}, reply)
+	wantOutcome(t, d, Comment{Viewer: "19999", Text: answer.Wordings[1]}, Repeated)
+	wantRelease(t, d, 0, nil)
+	wantError(t, d.WithdrawAnswer(reply.ID), nil)
+	wantOutcome(t, d, Comment{Viewer: "bo", Text: huge}, Started)
+}
