@@ -83,6 +83,14 @@ test "a cheer or chatter gets no answer, however like a wording it is" {
   expect say(edit show, "bo", "真的很好看") == :cheer
 }
 
+test "a near wording can get the wrong answer, unless the shop lists the word that differs" {
+  is_listed = each(false, true)
+  var show =
+    new_show(Settings { ..replay_settings, size_words: if is_listed { ["新疆"] } else { [] } })
+  a = answer(edit show, ["可以包邮吗"], "包邮")
+  expect say(edit show, "ann", "新疆可以包邮吗") == if is_listed { :started } else { a }
+}
+
 test "an answer that's refused changes nothing" {
   var show = new_show()
   good = Answer { text: "199元", wordings: ["多少钱"], product: "coat" }
