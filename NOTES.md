@@ -1,14 +1,16 @@
 # Notes
 
 ## Open questions about the spec
-- **When are two answers' wordings equally alike?** We chose: when their likeness is the same whole
-  percentage, rounded down, as it is for groups. So 85.7% ties with 85.1%, and the product's answer or
-  the newest then wins.
+- **May synonyms make two sizes, numbers or colors the same?** We chose no, since rule 2 outranks the
+  ticket: with 钱, 米, 块 as a set, 有2米的吗 would be merged with 有2块的吗, and get its answer. The cost
+  is that 100米 stays apart from 100块 when both are money, 啥色 from 什么色, and ok吗 from 可以吗.
+- **Are the fillers themselves read through the synonyms?** We chose no: they're looked for as they're
+  listed. So with the set 宝子, 主播, the filler 主播 is no longer left out, unless 宝子 is a filler too.
 
 ## Rules that must always hold
 1. Every question that I'm shown is something a viewer really wrote, word for word.
 2. Questions with different sizes, numbers or colors are never merged. A color is just the one
-   character before 色.
+   character before 色. No synonym changes that.
 3. I'm never shown questions faster than the pace that I chose.
 4. One viewer repeating a question counts once, even if they double it or send something like their
    own counted comment. Their question about another size is no repeat.
@@ -22,6 +24,18 @@
 9. I'm never shown a question that matches an answer in force.
 
 ## Other rules
+- For groups, repeats, the cooldown and answers, each word in a set of synonyms is read as the first
+  of its set. Words are found from left to right, the longest at each place, and fillers are left out
+  afterward. What's put in isn't searched again.
+- Whether a comment is a question, and whether it's doubled, goes by what was typed.
+- Sizes, numbers, colors and words in letters have to be the same both as typed and as read. So with
+  the set 家庭装, 全家装, where only the first is a size word, 全家装 is apart from it and from no size.
+- A question that its synonyms would leave with only punctuation and emoji is compared as typed.
+- Punctuation that ends every copy of a doubled comment can be a synonym, or part of one.
+- Settings are refused if a set of synonyms has fewer than two words, or if a word is blank, isn't
+  UTF-8 or is listed twice. Two words that only differ in case, width or spaces are the same word, but
+  a space between two letters or numerals counts, as it does in a cue.
+- Likeness goes by whole percentages, rounded down, for answers as for groups. So 85.7% ties with 85.1%.
 - Answers are numbered from 1 in the order they're given. One that's refused takes no number.
 - An answer's text is blank if it has only spaces, of any width, and invisible characters.
 - A viewer who has been given the winning answer is a repeat, and doesn't get the next best. Two
