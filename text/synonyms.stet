@@ -1,0 +1,45 @@
+// Reads each word that a shop has listed as the first of its set, so that 什么价 can be compared as
+// 多少钱.
+
+import ./folding
+import ./phrases { Phrases }
+
+pub type Flaw = short_set | blank_word | listed_twice
+
+// `first_of` has each of the words, folded, with the first of its set.
+pub type Synonyms { words: Phrases, first_of: Map<List<Char>, List<Char>> }
+
+pub fn Synonyms.of(sets: [List<Text>]) -> Synonyms fails Flaw {
+  words = Phrases.of(sets.flat_map(set => set)) else fail Flaw.blank_word
+  var first_of = Map<List<Char>, List<Char>>()
+  for set in sets {
+    if set.size < 2 { fail Flaw.short_set }
+    first = folding.fold(set[0])
+    for text in set {
+      word = folding.fold(text)
+      if first_of.has(word) { fail Flaw.listed_twice }
+      first_of[word] = first
+    }
+  }
+
+  Synonyms { words, first_of }
+}
+
+// Returns folded text with its listed words replaced, from left to right and the longest at each
+// place. Returns none if that changes nothing, or leaves no wording to compare.
+pub fn Synonyms.reword(self, text: [Char]) -> List<Char>? {
+  var reworded = List<Char>(), at = 0
+  while at < text.size {
+    size = @words.longest_prefix(text[at..])
+    if size == 0 {
+      reworded.push(text[at])
+      at += 1
+    } else {
+      reworded.extend(@first_of.get(text[at..at + size]) else panic("each word has a set"))
+      at += size
+    }
+  }
+
+  if reworded == text or not reworded.any(folding.is_wording) { return none }
+  reworded
+}
