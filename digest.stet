@@ -22,6 +22,8 @@ import ./text/folding
 import ./text/measures { measures_in }
 import ./text/pairs { Pairs }
 import ./text/phrases { Phrases }
+import ./text/reading { Reading }
+import ./text/synonyms { Synonyms }
 
 pub data Settings {
   // The host's pace, in questions a minute.
@@ -40,6 +42,10 @@ pub data Settings {
   size_words: List<Text> = [],
 
   tuning: Tuning = Tuning {},
+
+  // Sets of words that mean the same. When questions are compared, each is read as the first of its
+  // set. They never make two sizes, numbers or colors the same.
+  synonyms: List<List<Text>> = [],
 }
 
 pub data Tuning {
@@ -127,6 +133,9 @@ pub table Problem   | message: Str {
   not_a_question    | "each wording of an answer must be a question"
   blank_answer      | "an answer's text is blank"
   unknown_answer    | "no answer with that id is in force"
+  too_few_synonyms  | "a set of synonyms needs at least two words"
+  blank_synonym     | "a synonym is blank"
+  repeated_synonym  | "a synonym is listed twice"
 }
 
 Problem is Shown {
@@ -139,6 +148,7 @@ pub type Digest {
   cues: Cues,
   fillers: Phrases,
   size_words: Phrases,
+  synonyms: Synonyms,
   usual_lag: Duration,
   now: Duration = 0s,
   timeline: Timeline,
@@ -154,20 +164,23 @@ pub type Digest {
   }
   claim every _, group in @board.groups {
     group.first.topic.measures == measures_of(group.first.text, @cues, @size_words)
-      and group.first.pairs == pairs_of(group.first.text, @cues, @fillers)
+      and group.first.pairs == pairs_of(group.first.text, @cues, @fillers, @synonyms)
   }
 
   // Everyone in a count wrote a comment with the sizes and numbers of the one that's shown. The
   // wording that's kept for them is that comment's.
   claim every _, group in @board.groups {
     every viewer, own in group.viewers {
-      was_asked(@heard, viewer, group.first.topic.measures, own, @cues, @size_words, @fillers)
+      was_asked(
+        @heard, viewer, group.first.topic.measures, own, @cues, @size_words, @fillers, @synonyms,
+      )
     }
   }
 
   claim every entry in @board.counted {
     entry.question.topic.measures == measures_of(entry.question.text, @cues, @size_words)
-      and entry.question.pairs.sorted == pairs_of(entry.question.text, @cues, @fillers).sorted
+      and entry.question.pairs.sorted
+        == pairs_of(entry.question.text, @cues, @fillers, @synonyms).sorted
   }
 
   // A viewer who sends the same text about the same product is never in two counts for it.
@@ -190,7 +203,10 @@ pub type Digest {
 
   // What each method leaves alone, including any method that's added later.
   claim every method {
-    identical((@cues, @fillers, @size_words), old (@cues, @fillers, @size_words))
+    identical(
+      (@cues, @fillers, @size_words, @synonyms),
+      old (@cues, @fillers, @size_words, @synonyms),
+    )
       and @usual_lag == old @usual_lag
       and @board.rules == old @board.rules
   }
@@ -225,11 +241,12 @@ spec fn was_asked(
   cues: Cues,
   size_words: Phrases,
   fillers: Phrases,
+  synonyms: Synonyms,
 ) -> Bool {
   any comment in comments {
     comment.viewer == viewer
       and measures_of(comment.text, cues, size_words) == measures
-      and pairs_of(comment.text, cues, fillers) == pairs
+      and pairs_of(comment.text, cues, fillers, synonyms) == pairs
   }
 }
 
@@ -237,8 +254,8 @@ fn measures_of(text: Str, cues: Cues, size_words: Phrases) -> List<Char> {
   measures_in(single_copy(folding.fold(text), cues), size_words)
 }
 
-fn pairs_of(text: Str, cues: Cues, fillers: Phrases) -> Pairs {
-  Pairs.of(single_copy(folding.fold(text), cues), fillers)
+fn pairs_of(text: Str, cues: Cues, fillers: Phrases, synonyms: Synonyms) -> Pairs {
+  Reading.of(folding.fold(text), cues, synonyms).pairs(fillers)
 }
 
 // The point in the show that a comment's viewer had watched up to.
@@ -253,12 +270,13 @@ fn question_of(
   cues: Cues,
   size_words: Phrases,
   fillers: Phrases,
+  synonyms: Synonyms,
 ) -> Question {
   Question {
     viewer: comment.viewer,
     text: comment.text,
     topic: Topic { product, measures: measures_of(comment.text, cues, size_words) },
-    pairs: pairs_of(comment.text, cues, fillers),
+    pairs: pairs_of(comment.text, cues, fillers, synonyms),
   }
 }
 
@@ -302,6 +320,7 @@ export fn Digest.new(settings: Settings) -> Digest fails Problem {
     },
     fillers: phrases_of(settings.fillers),
     size_words: phrases_of(settings.size_words),
+    synonyms: synonyms_of(settings.synonyms),
     usual_lag: lag,
     timeline: Timeline.new(),
     board: Board.new(Rules { min_likeness: percent, viewer_worth, patience, cooldown }),
@@ -311,6 +330,16 @@ export fn Digest.new(settings: Settings) -> Digest fails Problem {
 }
 
 fn phrases_of(texts: [Text]) -> Phrases { Phrases.of(texts) else fail Problem.blank_phrase }
+
+fn synonyms_of(sets: [List<Text>]) -> Synonyms {
+  Synonyms.of(sets) catch flaw {
+    fail match flaw {
+      :short_set => Problem.too_few_synonyms
+      :blank_word => Problem.blank_synonym
+      :listed_twice => Problem.repeated_synonym
+    }
+  }
+}
 
 fn pace_of(per_minute: Int) -> PerMinute { PerMinute.of(per_minute) else fail Problem.bad_pace }
 
@@ -338,7 +367,8 @@ export fn Digest.add_comment(edit self, comment: Comment) -> Outcome fails Probl
   spec kind = (old @cues).kind_of(folding.fold(comment.text))
   spec seen = (old self).seen_at(comment)
   spec on_show = (old @timeline).product_at(seen)
-  spec asked = question_of(comment, on_show, old @cues, old @size_words, old @fillers)
+  spec asked =
+    question_of(comment, on_show, old @cues, old @size_words, old @fillers, old @synonyms)
 
   spec known = old @answers
   spec has_answer = kind == :question and known.covers(asked.topic, asked.pairs)
@@ -448,13 +478,13 @@ export fn Digest.add_comment(edit self, comment: Comment) -> Outcome fails Probl
   // A digest may be started in the middle of a show, so its first product stands for what came
   // before.
   seen_at = max(@now - lag, 0s)
-  single = single_copy(folded, @cues)
+  reading = Reading.of(folded, @cues, @synonyms)
   topic = Topic {
     product: @timeline.product_at(seen_at),
-    measures: measures_in(single, @size_words),
+    measures: measures_in(reading.typed, @size_words),
   }
 
-  pairs = Pairs.of(single, @fillers)
+  pairs = reading.pairs(@fillers)
   question = Question { viewer: comment.viewer, text: comment.text, topic, pairs }
   if @answers.best_for(question.topic, question.pairs) is some(id) {
     if not @answers.give_to(id, comment.viewer) { return :repeated }
@@ -464,15 +494,18 @@ export fn Digest.add_comment(edit self, comment: Comment) -> Outcome fails Probl
   prove identical(question, asked)
   prove was_asked(
     @heard, comment.viewer, asked.topic.measures, asked.pairs, @cues, @size_words, @fillers,
+    @synonyms,
   ) by {
     prove @heard[@heard.size - 1] == comment
     prove measures_of(comment.text, @cues, @size_words) == asked.topic.measures
-    prove pairs_of(comment.text, @cues, @fillers) == asked.pairs
+    prove pairs_of(comment.text, @cues, @fillers, @synonyms) == asked.pairs
   }
 
   prove every _, group in @board.groups {
     every viewer, own in group.viewers {
-      was_asked(@heard, viewer, group.first.topic.measures, own, @cues, @size_words, @fillers)
+      was_asked(
+        @heard, viewer, group.first.topic.measures, own, @cues, @size_words, @fillers, @synonyms,
+      )
     }
   }
 
@@ -495,7 +528,7 @@ export fn Digest.give_answer(edit self, answer: Answer) -> Given fails Problem {
   spec was = old @board
   spec known = old @answers
   spec percent = known.wordings.min_likeness
-  spec asked = wordings_of(answer, old @cues, old @size_words, old @fillers)
+  spec asked = wordings_of(answer, old @cues, old @size_words, old @fillers, old @synonyms)
 
   // It's in force under a new id, and no other answer changes.
   claim if succeeds {
@@ -531,7 +564,7 @@ export fn Digest.give_answer(edit self, answer: Answer) -> Given fails Problem {
 
   if folding.fold(answer.text).is_empty() { fail :blank_answer }
 
-  wordings = wordings_of(answer, @cues, @size_words, @fillers)
+  wordings = wordings_of(answer, @cues, @size_words, @fillers, @synonyms)
   min_likeness = @answers.wordings.min_likeness
   given_to = waiting_viewers(wordings, @board.groups, min_likeness)
   @board.drop_where(group => closes(wordings, group, min_likeness))
@@ -545,18 +578,24 @@ export fn Digest.give_answer(edit self, answer: Answer) -> Given fails Problem {
   Given { id, viewers: given_to.keys() }
 }
 
-fn wordings_of(answer: Answer, cues: Cues, size_words: Phrases, fillers: Phrases) -> List<Wording> {
+fn wordings_of(
+  answer: Answer,
+  cues: Cues,
+  size_words: Phrases,
+  fillers: Phrases,
+  synonyms: Synonyms,
+) -> List<Wording> {
   // Each is read as a comment would be.
   claim result.size == answer.wordings.size
   claim every at, text in answer.wordings {
     result[at].topic.product == answer.product
       and result[at].topic.measures == measures_of(text, cues, size_words)
-      and result[at].pairs == pairs_of(text, cues, fillers)
+      and result[at].pairs == pairs_of(text, cues, fillers, synonyms)
   }
 
   answer.wordings.map(text => Wording {
     topic: Topic { product: answer.product, measures: measures_of(text, cues, size_words) },
-    pairs: pairs_of(text, cues, fillers),
+    pairs: pairs_of(text, cues, fillers, synonyms),
   })
 }
 
@@ -584,7 +623,7 @@ export fn Digest.tick(edit self, now: Duration) -> Release? fails Problem {
   claim if succeeds and result is some(release) {
     not @answers.covers(
       Topic { product: release.product, measures: measures_of(release.text, @cues, @size_words) },
-      pairs_of(release.text, @cues, @fillers),
+      pairs_of(release.text, @cues, @fillers, @synonyms),
     )
   }
 

@@ -1,4 +1,4 @@
-// Helpers for tests that play a few comments as the Go replay would.
+// Helpers for tests that play a few comments with the Go replay's cues, fillers and size words.
 
 import digest { Comment, Digest, Outcome, Settings }
 
