@@ -16,13 +16,11 @@ import ./show/grouping {
 import ./show/pacing { Pacer, PerMinute }
 import ./show/products { Change, Timeline }
 import ./show/wordings { AnswerId, Wording }
-import ./text/copies { single_copy }
 import ./text/cues { Cues }
 import ./text/folding
-import ./text/measures { measures_in }
 import ./text/pairs { Pairs }
 import ./text/phrases { Phrases }
-import ./text/reading { Reading }
+import ./text/reading { Measures, Reading }
 import ./text/synonyms { Synonyms }
 
 pub data Settings {
@@ -163,7 +161,7 @@ pub type Digest {
     was_written(@heard, group.first.viewer, group.first.text)
   }
   claim every _, group in @board.groups {
-    group.first.topic.measures == measures_of(group.first.text, @cues, @size_words)
+    group.first.topic.measures == measures_of(group.first.text, @cues, @size_words, @synonyms)
       and group.first.pairs == pairs_of(group.first.text, @cues, @fillers, @synonyms)
   }
 
@@ -178,7 +176,7 @@ pub type Digest {
   }
 
   claim every entry in @board.counted {
-    entry.question.topic.measures == measures_of(entry.question.text, @cues, @size_words)
+    entry.question.topic.measures == measures_of(entry.question.text, @cues, @size_words, @synonyms)
       and entry.question.pairs.sorted
         == pairs_of(entry.question.text, @cues, @fillers, @synonyms).sorted
   }
@@ -236,7 +234,7 @@ spec fn was_written(comments: [Comment], viewer: Str, text: Str) -> Bool {
 spec fn was_asked(
   comments: [Comment],
   viewer: Str,
-  measures: [Char],
+  measures: Measures,
   pairs: Pairs,
   cues: Cues,
   size_words: Phrases,
@@ -245,13 +243,13 @@ spec fn was_asked(
 ) -> Bool {
   any comment in comments {
     comment.viewer == viewer
-      and measures_of(comment.text, cues, size_words) == measures
+      and measures_of(comment.text, cues, size_words, synonyms) == measures
       and pairs_of(comment.text, cues, fillers, synonyms) == pairs
   }
 }
 
-fn measures_of(text: Str, cues: Cues, size_words: Phrases) -> List<Char> {
-  measures_in(single_copy(folding.fold(text), cues), size_words)
+fn measures_of(text: Str, cues: Cues, size_words: Phrases, synonyms: Synonyms) -> Measures {
+  Reading.of(folding.fold(text), cues, synonyms).measures(size_words)
 }
 
 fn pairs_of(text: Str, cues: Cues, fillers: Phrases, synonyms: Synonyms) -> Pairs {
@@ -275,7 +273,7 @@ fn question_of(
   Question {
     viewer: comment.viewer,
     text: comment.text,
-    topic: Topic { product, measures: measures_of(comment.text, cues, size_words) },
+    topic: Topic { product, measures: measures_of(comment.text, cues, size_words, synonyms) },
     pairs: pairs_of(comment.text, cues, fillers, synonyms),
   }
 }
@@ -444,8 +442,8 @@ export fn Digest.add_comment(edit self, comment: Comment) -> Outcome fails Probl
   // viewer could see.
   claim every id, group in @board.groups {
     if not identical((old @board.groups).get(id), some(group)) {
-      measures_of(group.first.text, @cues, @size_words)
-          == measures_of(comment.text, @cues, @size_words)
+      measures_of(group.first.text, @cues, @size_words, @synonyms)
+          == measures_of(comment.text, @cues, @size_words, @synonyms)
         and group.first.topic.product
           == @timeline.product_at(max(@now - (comment.lag else @usual_lag), 0s))
     }
@@ -479,10 +477,7 @@ export fn Digest.add_comment(edit self, comment: Comment) -> Outcome fails Probl
   // before.
   seen_at = max(@now - lag, 0s)
   reading = Reading.of(folded, @cues, @synonyms)
-  topic = Topic {
-    product: @timeline.product_at(seen_at),
-    measures: measures_in(reading.typed, @size_words),
-  }
+  topic = Topic { product: @timeline.product_at(seen_at), measures: reading.measures(@size_words) }
 
   pairs = reading.pairs(@fillers)
   question = Question { viewer: comment.viewer, text: comment.text, topic, pairs }
@@ -497,7 +492,7 @@ export fn Digest.add_comment(edit self, comment: Comment) -> Outcome fails Probl
     @synonyms,
   ) by {
     prove @heard[@heard.size - 1] == comment
-    prove measures_of(comment.text, @cues, @size_words) == asked.topic.measures
+    prove measures_of(comment.text, @cues, @size_words, @synonyms) == asked.topic.measures
     prove pairs_of(comment.text, @cues, @fillers, @synonyms) == asked.pairs
   }
 
@@ -589,12 +584,15 @@ fn wordings_of(
   claim result.size == answer.wordings.size
   claim every at, text in answer.wordings {
     result[at].topic.product == answer.product
-      and result[at].topic.measures == measures_of(text, cues, size_words)
+      and result[at].topic.measures == measures_of(text, cues, size_words, synonyms)
       and result[at].pairs == pairs_of(text, cues, fillers, synonyms)
   }
 
   answer.wordings.map(text => Wording {
-    topic: Topic { product: answer.product, measures: measures_of(text, cues, size_words) },
+    topic: Topic {
+      product: answer.product,
+      measures: measures_of(text, cues, size_words, synonyms),
+    },
     pairs: pairs_of(text, cues, fillers, synonyms),
   })
 }
@@ -622,7 +620,10 @@ export fn Digest.tick(edit self, now: Duration) -> Release? fails Problem {
   // The host is never shown a question that matches an answer in force.
   claim if succeeds and result is some(release) {
     not @answers.covers(
-      Topic { product: release.product, measures: measures_of(release.text, @cues, @size_words) },
+      Topic {
+        product: release.product,
+        measures: measures_of(release.text, @cues, @size_words, @synonyms),
+      },
       pairs_of(release.text, @cues, @fillers, @synonyms),
     )
   }

@@ -3,6 +3,7 @@
 import fnv
 import ./lookup { Clue, Lookup }
 import /text/pairs { Pairs, is_like_itself }
+import /text/reading { Measures }
 
 pub type Percent = Int where 1 <= it <= 100
 
@@ -15,7 +16,7 @@ pub data Rules {
 }
 
 // What two questions must have exactly in common, before their wording is compared.
-pub data Topic { product: Text?, measures: List<Char> }
+pub data Topic { product: Text?, measures: Measures }
 
 pub data Question { viewer: Text, text: Text, topic: Topic, pairs: Pairs }
 
@@ -83,7 +84,7 @@ pub fn Board.new(rules: Rules) -> Board { Board { rules } }
 
 pub fn Topic.hash(self) -> u64 {
   var hash = fnv.hash_64(@product else "")
-  for c in @measures { hash = fnv.hash_64(u32(Int(c)).le_bytes(), hash) }
+  for c in @measures.typed { hash = fnv.hash_64(u32(Int(c)).le_bytes(), hash) }
   hash
 }
 

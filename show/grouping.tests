@@ -6,7 +6,16 @@ const rules = Rules { min_likeness: 65, viewer_worth: 10s, patience: 3m, cooldow
 fn Board.ask(edit self, viewer: Str, text: Str, now: Duration = 0s) -> Placement {
   no_fillers = Phrases.of([]) else panic("none is blank")
   pairs = Pairs.of(folding.fold(text), no_fillers)
-  @place(Question { viewer, text, topic: Topic { product: none, measures: [] }, pairs }, now, now)
+  @place(
+    Question {
+      viewer,
+      text,
+      topic: Topic { product: none, measures: Measures { typed: [], reworded: [] } },
+      pairs,
+    },
+    now,
+    now,
+  )
 }
 
 fn Board.show(edit self, now: Duration) -> (Text, Int)? {

@@ -1,7 +1,8 @@
 import /text/folding
 import /text/phrases { Phrases }
+import /text/reading { Measures }
 
-const topic = Topic { product: none, measures: [] }
+const topic = Topic { product: none, measures: Measures { typed: [], reworded: [] } }
 
 fn pairs_in(text: Str) -> Pairs {
   Pairs.of(folding.fold(text), Phrases.of([]) else panic("none is blank"))
@@ -41,7 +42,10 @@ test "only a long search is remembered, and only until the wordings change" {
     expect wordings.best_for(topic, bare) == 100 and wordings.winners.size == 1
   }
 
-  expect wordings.best_for(Topic { ..topic, measures: ['3'] }, bare) is none
+  expect wordings.best_for(
+    Topic { ..topic, measures: Measures { typed: ['3'], reworded: ['3'] } },
+    bare,
+  ) is none
 
   wordings.remove(100)
   expect wordings.best_for(topic, bare) == 99

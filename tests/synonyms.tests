@@ -135,3 +135,15 @@ test "questions with the same sizes are still merged by their synonyms" {
   texts = ["2米的多少钱", "2米的多少米", "2米的怎么卖", "米色多少块", "米色什么价"]
   expect outcomes_of(texts, four_sets) == [:started, :joined, :joined, :started, :joined]
 }
+
+test "a long name that's put in still has to be the same, since it's left out of the pairs" {
+  settings = with_sets([["iphone", "苹果", "爱疯"], ["huawei", "华为"]])
+  expect outcomes_of(["苹果多少钱", "华为多少钱", "多少钱", "爱疯多少钱"], settings)
+    == [:started, :started, :started, :joined]
+}
+
+test "a size that's put in keeps questions apart" {
+  settings = with_sets([["家庭装", "全家装"], ["旅行装", "便携装"]])
+  texts = ["全家装什么时候发货", "便携装什么时候发货", "什么时候发货", "家庭装什么时候发货"]
+  expect outcomes_of(texts, settings) == [:started, :started, :started, :started]
+}

@@ -2,6 +2,7 @@
 
 import ./copies { single_copy }
 import ./cues { Cues }
+import ./measures { measures_in }
 import ./pairs { Pairs }
 import ./phrases { Phrases }
 import ./synonyms { Synonyms }
@@ -9,9 +10,19 @@ import ./synonyms { Synonyms }
 // `reworded` is none if the question is to be compared just as it was typed.
 pub data Reading { typed: [Char], reworded: List<Char>? }
 
+// Questions only merge if both of these are the same. What was typed keeps 2米 from 2块, though
+// both are read as 2钱. What's read keeps apart the sizes and long names that synonyms put in.
+pub data Measures { typed: List<Char>, reworded: List<Char> }
+
 pub fn Reading.of(folded: [Char], cues: Cues, synonyms: Synonyms) -> Reading {
   typed = single_copy(folded, cues)
   Reading { typed, reworded: synonyms.reword(typed) }
+}
+
+pub fn Reading.measures(self, size_words: Phrases) -> Measures {
+  typed = measures_in(@typed, size_words)
+  reworded = @reworded else return Measures { typed, reworded: typed }
+  Measures { typed, reworded: measures_in(reworded, size_words) }
 }
 
 pub fn Reading.pairs(self, fillers: Phrases) -> Pairs {
