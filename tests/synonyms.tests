@@ -147,3 +147,12 @@ test "a size that's put in keeps questions apart" {
   texts = ["全家装什么时候发货", "便携装什么时候发货", "什么时候发货", "家庭装什么时候发货"]
   expect outcomes_of(texts, settings) == [:started, :started, :started, :started]
 }
+
+test "doubling a question is a repeat, even if its punctuation is in a set" {
+  sets: List<List<Text>> = each([["多少钱", "怎么卖?"]], [["吗", "?"]], [["呗", "卖!"]])
+  var show = new_show(Settings { ..with_sets(sets), tuning: Tuning { min_likeness: 100 } })
+  text = each("怎么卖？", "怎么卖?!", "怎么卖!", "?怎么卖?", "有39?", "有39??")
+  expect say(edit show, "ann", text) == :started
+  expect say(edit show, "ann", [text, text, text][..each(2, 3)].join(each("", " ", "，")))
+    == :repeated
+}

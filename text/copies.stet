@@ -37,6 +37,13 @@ pub fn single_copy(text: [Char], cues: Cues) -> [Char] {
   text
 }
 
+// Given the size of a text's single copy, returns that copy with the gap that all the copies end
+// with. So 怎么卖?怎么卖? gives 怎么卖?, where its single copy is 怎么卖.
+pub fn copy_with_ending(text: [Char], size: Size) -> [Char] {
+  if not (0 < size < text.size) { return text }
+  text[..size + (ending_of_copies(text, size) else 0)]
+}
+
 // Two comments that could be merged have the same numbers, as their viewers typed them, though each
 // may have them several times over.
 pub proof fn numbers_stay_apart(a: Str, b: Str, cues: Cues, shop_size_words: Phrases) {

@@ -1,6 +1,6 @@
 // Reads a question for comparing with others: a single copy of it, and then its synonyms.
 
-import ./copies { single_copy }
+import ./copies { copy_with_ending, single_copy }
 import ./cues { Cues }
 import ./measures { measures_in }
 import ./pairs { Pairs }
@@ -16,7 +16,9 @@ pub data Measures { typed: List<Char>, reworded: List<Char> }
 
 pub fn Reading.of(folded: [Char], cues: Cues, synonyms: Synonyms) -> Reading {
   typed = single_copy(folded, cues)
-  Reading { typed, reworded: synonyms.reword(typed) }
+
+  // A listed word may end in punctuation, which doubling the question mustn't hide.
+  Reading { typed, reworded: synonyms.reword(copy_with_ending(folded, typed.size)) }
 }
 
 pub fn Reading.measures(self, size_words: Phrases) -> Measures {
