@@ -37,6 +37,18 @@ const colored_sizes: List<Text> = ["", "红色", "黑色", "红色38", "38红色
 const named_sizes: List<Text> = ["", "l", "ipad11", "iphone15", "iphone15", "ipad air"]
 const shop_sizes: List<Text> = ["", "", "", "家庭装", "旅行装", "家庭装38"]
 
+// These overlap, and what's put in has listed words inside it. Some are read as a filler, as a size
+// or as a long name, and one set joins two sizes.
+const synonym_sets: List<List<Text>> = [
+  ["甲乙丙丁", "包邮"],
+  ["丙", "戊", "乙丙"],
+  ["丁吗", "丁吗戊己"],
+  ["啊", "好看"],
+  ["38", "39"],
+  ["家庭装", "庚"],
+  ["iphone15", "真的"],
+]
+
 const products: List<Text?> = [none, "coat", "hat"]
 
 type Pick = Int where 0 <= it < 42
@@ -64,9 +76,15 @@ type Step =
   | answer(List<Line>, Pick)  // Its wordings, and its product.
   | withdraw(Pick)            // How many answers ago it was given.
 
-data Show { sizes: List<Text>, min_likeness: Int, is_noisy: Bool = false, beat: Duration = 1s }
+data Show {
+  sizes: List<Text>,
+  min_likeness: Int,
+  is_noisy: Bool = false,
+  beat: Duration = 1s,
+  synonyms: List<List<Text>> = [],
+}
 
-// The text is one or more copies of the piece.
+// The text is one or more copies of the piece, which is kept as its synonyms are read.
 data Asked { viewer: Text, text: Text, piece: Text, size: Text, product: Text?, at: Int }
 data Thread { asks: List<Asked>, shown_at: Int? = none }
 
@@ -98,6 +116,21 @@ fn wording_of(text: Str) -> Text { without(text, [",", "?", " "]) }
 fn is_question(text: Str) -> Bool {
   rest = without(text, cheer_cues)
   question_cues.any(cue => rest.contains(cue)) and not wording_of(rest).is_empty()
+}
+
+// Reads each listed word as the first of its set, from the left and the longest first.
+fn as_read(text: Str, sets: [List<Text>]) -> Text {
+  first = text.chars.first() else return ""
+  var word = "{first}", put_in = "{first}", is_listed = false
+  for set in sets {
+    for listed in set {
+      if text.starts_with(listed) and (not is_listed or listed.size > word.size) {
+        (word, put_in, is_listed) = (listed, set[0], true)
+      }
+    }
+  }
+
+  put_in + as_read(text[word.size..], sets)
 }
 
 fn pairs_in(text: Str) -> Set<Text> {
@@ -235,7 +268,12 @@ fn Show.asked(self, line: Line, product: Text?, at: Int) -> Asked {
   (piece, size) = @write(line)
   gap = if @is_noisy { "," } else { "" }
   text = piece + "{gap}{piece}".repeat([0, 0, 0, 0, 1, 2][line.copies % 6])
-  Asked { viewer: "viewer {line.viewer}", text, piece, size, product, at }
+
+  // The space in one aside is inside a listed word. A size that's put in counts, beside those
+  // typed.
+  reworded = as_read(piece.replace(" 吗", "吗"), @synonyms)
+  sizes = "{size} {reworded.count("家庭装")} {reworded.count("iphone15")}"
+  Asked { viewer: "viewer {line.viewer}", text, piece: reworded, size: sizes, product, at }
 }
 
 fn compare(steps: [Step], show: Show) {
@@ -257,6 +295,7 @@ fn compare(steps: [Step], show: Show) {
     fillers,
     size_words,
     tuning,
+    synonyms: show.synonyms,
   })
 
   for step in steps {
@@ -384,4 +423,19 @@ test "a long show with answers and withdrawals agrees with the model" {
 test "a long and noisy show with answers and withdrawals agrees with the model" {
   sizes = each(plain_sizes, shop_sizes, named_sizes)
   compare(answered_steps(each(4..8)), Show { sizes, min_likeness: each(40, 65), is_noisy: true })
+}
+
+test "a short show with synonyms agrees with the model" (steps: List<Step>) {
+  compare(steps, Show {
+    sizes: plain_sizes,
+    min_likeness: 65,
+    is_noisy: each(false, true),
+    synonyms: synonym_sets,
+  })
+}
+
+test "a long show with synonyms, answers and withdrawals agrees with the model" {
+  (sizes, is_noisy) = each((plain_sizes, false), (plain_sizes, true), (shop_sizes, true))
+  show = Show { sizes, min_likeness: each(40, 65, 100), is_noisy, synonyms: synonym_sets }
+  compare(answered_steps(each(8..11)), show)
 }
