@@ -31,6 +31,10 @@ type Settings struct {
 	Fillers      []string // Phrases that are ignored when questions are compared, such as 请问.
 	SizeWords    []string // The shop's own names for sizes. They keep questions apart as numbers do.
 	Tuning       *Tuning  // If this is nil, UsualTuning is used.
+
+	// Sets of words that mean the same. When questions are compared, each is read as the first of its
+	// set. They never make two sizes, numbers or colors the same.
+	Synonyms [][]string
 }
 
 // Tuning has the settings that most shows can leave alone. Start from UsualTuning.
@@ -123,6 +127,7 @@ func New(settings Settings) (*Digest, error) {
 		cheer_cues:    loan.texts(settings.CheerCues),
 		fillers:       loan.texts(settings.Fillers),
 		size_words:    loan.texts(settings.SizeWords),
+		synonyms:      loan.sets(settings.Synonyms),
 		tuning: C.digest_Tuning{
 			min_likeness: C.int64_t(tuning.MinLikeness),
 			lag:          cDuration(tuning.Lag),
@@ -380,6 +385,18 @@ func (l *loan) texts(list []string) C.digest_TextList {
 	}
 	l.pinner.Pin(&items[0])
 	return C.digest_TextList{data: &items[0], size: C.size_t(len(items))}
+}
+
+func (l *loan) sets(list [][]string) C.digest_TextListList {
+	if len(list) == 0 {
+		return C.digest_TextListList{}
+	}
+	items := make([]C.digest_TextList, len(list))
+	for i, set := range list {
+		items[i] = l.texts(set)
+	}
+	l.pinner.Pin(&items[0])
+	return C.digest_TextListList{data: &items[0], size: C.size_t(len(items))}
 }
 
 func (l *loan) end() { l.pinner.Unpin() }

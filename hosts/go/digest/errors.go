@@ -19,6 +19,9 @@ const (
 	ErrNotAQuestion     Problem = C.digest_Problem_not_a_question
 	ErrBlankAnswer      Problem = C.digest_Problem_blank_answer
 	ErrUnknownAnswer    Problem = C.digest_Problem_unknown_answer
+	ErrTooFewSynonyms   Problem = C.digest_Problem_too_few_synonyms
+	ErrBlankSynonym     Problem = C.digest_Problem_blank_synonym
+	ErrRepeatedSynonym  Problem = C.digest_Problem_repeated_synonym
 )
 
 func (p Problem) Error() string { return "digest: " + describe(p) }
