@@ -35,6 +35,11 @@ def different_question():
     return han(8) + "是多少钱"
 
 
+def comment_with_synonyms():
+    """An ordinary comment, but each question has a word that the replay's synonyms replace."""
+    return ordinary_comment().replace("什么", "啥").replace("吗", "么").replace("多少钱", "怎么卖")
+
+
 def no_answers():
     return []
 
@@ -87,3 +92,4 @@ with tempfile.TemporaryDirectory() as folder:
     replay(program, 60, different_question)
     replay(program, 240, ordinary_comment, ordinary_answers)
     replay(program, 240, ordinary_comment, answers_for_regions)
+    replay(program, 240, comment_with_synonyms, ordinary_answers)

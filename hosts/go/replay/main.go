@@ -48,6 +48,12 @@ func replay(in io.Reader, out io.Writer, pace int) error {
 		CheerCues:    strings.Fields("666 哈哈 好看 漂亮 买了 冲 爱了 👍 ❤ 这么 那么 怎么这么 么么哒"),
 		Fillers:      strings.Fields("主播 请问 这个 这件 这款 啊 呀 呢 哦 的"),
 		SizeWords:    strings.Fields("家庭装 旅行装"),
+		Synonyms: [][]string{
+			{"多少钱", "什么价", "怎么卖"},
+			{"钱", "米", "块"},
+			{"什么", "啥"},
+			{"吗", "么", "嘛"},
+		},
 	})
 	if err != nil {
 		return err

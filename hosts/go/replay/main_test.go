@@ -83,6 +83,17 @@ func TestAnswerIsPrintedWordForWord(t *testing.T) {
 	}
 }
 
+func TestEachSetOfSynonyms(t *testing.T) {
+	var log strings.Builder
+	for viewer, text := range strings.Fields("怎么卖 什么价 多少钱 多少米 多少块 包邮嘛 包邮么 包邮吗 啥料 什么料") {
+		fmt.Fprintf(&log, "0 say %d %s\n", viewer, text)
+	}
+	want := "   1s [] ×5 怎么卖\n  11s [] ×3 包邮嘛\n  21s [] ×2 啥料\n"
+	if got := replayed(t, log.String(), 6); got != want {
+		t.Fatalf("got %q, and wanted %q", got, want)
+	}
+}
+
 // replayed returns what a short log prints, which takes a moment unless something is wrong.
 func replayed(t *testing.T, log string, pace int) string {
 	t.Helper()
