@@ -16,8 +16,10 @@ import ./show/grouping {
 import ./show/pacing { Pacer, PerMinute }
 import ./show/products { Change, Timeline }
 import ./show/wordings { AnswerId, Wording }
+import ./text/copies { single_copy }
 import ./text/cues { Cues }
 import ./text/folding
+import ./text/measures { measures_in }
 import ./text/pairs { Pairs }
 import ./text/phrases { Phrases }
 import ./text/reading { Measures, Reading }
@@ -249,10 +251,18 @@ spec fn was_asked(
 }
 
 fn measures_of(text: Str, cues: Cues, size_words: Phrases, synonyms: Synonyms) -> Measures {
+  // So questions whose viewers typed different sizes never merge, whatever the synonyms are.
+  claim result.typed == measures_in(single_copy(folding.fold(text), cues), size_words)
+  claim if synonyms.is_empty() { result.reworded == result.typed }
+
   Reading.of(folding.fold(text), cues, synonyms).measures(size_words)
 }
 
 fn pairs_of(text: Str, cues: Cues, fillers: Phrases, synonyms: Synonyms) -> Pairs {
+  claim if synonyms.is_empty() {
+    result == Pairs.of(single_copy(folding.fold(text), cues), fillers)
+  }
+
   Reading.of(folding.fold(text), cues, synonyms).pairs(fillers)
 }
 
@@ -304,6 +314,7 @@ export fn Digest.new(settings: Settings) -> Digest fails Problem {
       and identical(Phrases.of(settings.cheer_cues), some(result.cues.cheers))
       and identical(Phrases.of(settings.fillers), some(result.fillers))
       and identical(Phrases.of(settings.size_words), some(result.size_words))
+      and result.synonyms.is_empty() == settings.synonyms.is_empty()
   }
 
   Tuning { min_likeness, lag, viewer_worth, patience, cooldown } = settings.tuning

@@ -6,6 +6,8 @@ pub type Phrases { by_first_char: Map<Char, List<List<Char>>> }
 
 // Returns none if a phrase is blank, since that would be found everywhere.
 pub fn Phrases.of(texts: [Text]) -> Phrases? {
+  claim if result is some(phrases) { phrases.is_empty() == texts.is_empty() }
+
   var by_first_char = Map<Char, List<List<Char>>>()
   for text in texts {
     phrase = folding.fold(text)
@@ -15,6 +17,8 @@ pub fn Phrases.of(texts: [Text]) -> Phrases? {
 
   Phrases { by_first_char }
 }
+
+pub spec fn Phrases.is_empty(self) -> Bool { @by_first_char.is_empty() }
 
 // Returns the size of the longest phrase that the text starts with, or 0 if it starts with none.
 pub fn Phrases.longest_prefix(self, text: [Char]) -> Size {

@@ -9,7 +9,12 @@ pub type Flaw = short_set | blank_word | listed_twice
 // `first_of` has each of the words, folded, with the first of its set.
 pub type Synonyms { words: Phrases, first_of: Map<List<Char>, List<Char>> }
 
+pub spec fn Synonyms.is_empty(self) -> Bool { @words.is_empty() }
+
 pub fn Synonyms.of(sets: [List<Text>]) -> Synonyms fails Flaw {
+  claim if sets.is_empty() { succeeds }
+  claim if succeeds { result.is_empty() == sets.is_empty() }
+
   words = Phrases.of(sets.flat_map(set => set)) else fail Flaw.blank_word
   var first_of = Map<List<Char>, List<Char>>()
   for set in sets {
@@ -28,8 +33,13 @@ pub fn Synonyms.of(sets: [List<Text>]) -> Synonyms fails Flaw {
 // Returns folded text with its listed words replaced, from left to right and the longest at each
 // place. Returns none if that changes nothing, or leaves no wording to compare.
 pub fn Synonyms.reword(self, text: [Char]) -> List<Char>? {
+  claim if @is_empty() { result is none }
+  claim if result is some(words) { words.any(folding.is_wording) }
+
   var reworded = List<Char>(), at = 0
   while at < text.size {
+    invariant if @is_empty() { reworded == text[..at] }
+
     size = @words.longest_prefix(text[at..])
     if size == 0 {
       reworded.push(text[at])
