@@ -7,6 +7,13 @@ pub type Phrases { by_first_char: Map<Char, List<List<Char>>> }
 // Returns none if a phrase is blank, since that would be found everywhere.
 pub fn Phrases.of(texts: [Text]) -> Phrases? {
   claim if result is some(phrases) { phrases.is_empty() == texts.is_empty() }
+  claim if result is some(phrases) {
+    every phrase: List<Char> {
+      if phrases.has(phrase) {
+        any text in texts { folding.fold(text) == phrase }
+      }
+    }
+  }
 
   var by_first_char = Map<Char, List<List<Char>>>()
   for text in texts {
@@ -20,9 +27,15 @@ pub fn Phrases.of(texts: [Text]) -> Phrases? {
 
 pub spec fn Phrases.is_empty(self) -> Bool { @by_first_char.is_empty() }
 
+pub spec fn Phrases.has(self, phrase: [Char]) -> Bool {
+  first = phrase.first() else return false
+  @by_first_char.get(first) is some(phrases) and any listed in phrases { listed == phrase }
+}
+
 // Returns the size of the longest phrase that the text starts with, or 0 if it starts with none.
 pub fn Phrases.longest_prefix(self, text: [Char]) -> Size {
   claim result <= text.size
+  claim result == 0 or @has(text[..result])
 
   first = text.first() else return 0
   phrases = @by_first_char.get(first) else return 0

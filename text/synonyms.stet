@@ -8,6 +8,9 @@ pub type Flaw = short_set | blank_word | listed_twice
 
 // `first_of` has each of the words, folded, with the first of its set.
 pub type Synonyms { words: Phrases, first_of: Map<List<Char>, List<Char>> }
+  claim every word: List<Char> {
+    if @words.has(word) { @first_of.has(word) }
+  }
 
 pub spec fn Synonyms.is_empty(self) -> Bool { @words.is_empty() }
 
@@ -17,17 +20,27 @@ pub fn Synonyms.of(sets: [List<Text>]) -> Synonyms fails Flaw {
 
   words = Phrases.of(sets.flat_map(set => set)) else fail Flaw.blank_word
   var first_of = Map<List<Char>, List<Char>>()
-  for set in sets {
+  for at, set in sets {
+    invariant every done in sets[..at] { has_all(first_of, done) }
+
     if set.size < 2 { fail Flaw.short_set }
     first = folding.fold(set[0])
-    for text in set {
+    for place, text in set {
+      invariant every done in sets[..at] { has_all(first_of, done) }
+      invariant has_all(first_of, set[..place])
+
       word = folding.fold(text)
       if first_of.has(word) { fail Flaw.listed_twice }
       first_of[word] = first
     }
   }
 
+  prove has_all(first_of, sets.flat_map(set => set))
   Synonyms { words, first_of }
+}
+
+spec fn has_all(first_of: Map<List<Char>, List<Char>>, texts: [Text]) -> Bool {
+  every text in texts { first_of.has(folding.fold(text)) }
 }
 
 // Returns folded text with its listed words replaced, from left to right and the longest at each
@@ -45,7 +58,7 @@ pub fn Synonyms.reword(self, text: [Char]) -> List<Char>? {
       reworded.push(text[at])
       at += 1
     } else {
-      reworded.extend(@first_of.get(text[at..at + size]) else panic("each word has a set"))
+      reworded.extend(@first_of[text[at..at + size]])
       at += size
     }
   }
