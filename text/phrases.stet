@@ -6,7 +6,6 @@ pub type Phrases { by_first_char: Map<Char, List<List<Char>>> }
 
 // Returns none if a phrase is blank, since that would be found everywhere.
 pub fn Phrases.of(texts: [Text]) -> Phrases? {
-  claim if result is some(phrases) { phrases.is_empty() == texts.is_empty() }
   claim if result is some(phrases) {
     every phrase: List<Char> {
       if phrases.has(phrase) {
@@ -24,8 +23,6 @@ pub fn Phrases.of(texts: [Text]) -> Phrases? {
 
   Phrases { by_first_char }
 }
-
-pub spec fn Phrases.is_empty(self) -> Bool { @by_first_char.is_empty() }
 
 pub spec fn Phrases.has(self, phrase: [Char]) -> Bool {
   first = phrase.first() else return false

@@ -12,7 +12,7 @@ pub type Synonyms { words: Phrases, first_of: Map<List<Char>, List<Char>> }
     if @words.has(word) { @first_of.has(word) }
   }
 
-pub spec fn Synonyms.is_empty(self) -> Bool { @words.is_empty() }
+pub fn Synonyms.is_empty(self) -> Bool { @first_of.is_empty() }
 
 pub fn Synonyms.of(sets: [List<Text>]) -> Synonyms fails Flaw {
   claim if sets.is_empty() { succeeds }
@@ -49,10 +49,9 @@ pub fn Synonyms.reword(self, text: [Char]) -> List<Char>? {
   claim if @is_empty() { result is none }
   claim if result is some(words) { words.any(folding.is_wording) }
 
+  if @is_empty() { return none }
   var reworded = List<Char>(), at = 0
   while at < text.size {
-    invariant if @is_empty() { reworded == text[..at] }
-
     size = @words.longest_prefix(text[at..])
     if size == 0 {
       reworded.push(text[at])
