@@ -93,3 +93,85 @@ README.md, NOTES.md or a ticket allows each of these. I saw each, and it could h
   beside 有39吗.
 - **A server's slip is silent, and can't be undone.** `AddComment` uses up a viewer's only reply without
   returning it. One tick far in the future drops every waiting question, and later ticks are refused.
+
+## 2027-01-08, at 8d3080a
+This is a second review of the same code, so the bugs above still stand. With the replay's settings,
+I tried what the first one didn't:
+- about 100 more pairs, as comments and as an answer with a comment: signs beside units, fillers
+  after a size, doubled comments that start with a number, and emoji that are sent as text
+- the Go package from another module, with 20,000 threads that exit, `Close` racing other calls,
+  Go's profiler, a recovered nil pointer, a partly filled `Tuning` and a real `time.Ticker`
+- `stet release`, which passes the Go tests, and prints what `stet build` does for two four-hour logs
+- four-hour logs with one product throughout, with long advertisements, and with up to 2,000 wordings
+  that answer most questions. They took 9 to 57 s and up to 228 MB. One made mostly of the same few
+  characters took 68 s, as README.md warns.
+
+I found three more bugs. Each input below is a log for `go run ./replay`.
+
+### Bugs
+**4. Different amounts merge when a sign comes after a unit, or after the number.** Ann asks if it's
+two bags of 5 jin each. Bo asks if it's 5 jin in all, which is half as much.
+
+    0 product rice
+    0 say ann 这个是5斤×2袋吗
+    0 say bo 这个是5斤/2袋吗
+
+- Right: two questions, each ×1, by SPEC.md and rule 2 of NOTES.md. README.md says that numbers stay
+  apart "with their signs", and without the 斤 these two do.
+- Seen: only `×2 这个是5斤×2袋吗`. With the answer 是的 for the first, Bo is told "yes", against rule 7.
+- 是20元/2件吗 (20 for two) and 是20元×2件吗 (20 each) also share a count and an answer. So do
+  500ml\*2瓶多少钱 and 500ml/2瓶多少钱, and 价格是100$吗 and 价格是100￥吗, though $100 is apart from ￥100.
+
+**5. One viewer takes a slot for each number of copies of an everyday question.** Bo is 1.6 m tall
+and weighs 100 jin.
+
+    0 product coat
+    0 say bo 1米6穿什么码100斤
+    0 say bo 1米6穿什么码100斤 1米6穿什么码100斤
+    0 say bo 1米6穿什么码100斤 1米6穿什么码100斤 1米6穿什么码100斤
+
+- Right: one question ×1, by rule 4. README.md lets spaces come between copies, and 100斤 1米6 is a
+  weight and a height, not one number. NOTES.md says that "a unit or a side that only meets a number
+  there doesn't count", and with 160 in place of 1米6 Bo is shown once.
+- Seen: all three are shown. With up to six copies he's shown six times, which is the host's whole
+  minute. The doubled comment also misses an answer for the single one.
+- It's the same with 一米六 and 1.6米, and for copies of 39码还有吗……, though copies of 有39码吗…… count
+  once. NOTES.md makes an exception for a dot that could be a decimal point, which …… can't be.
+
+**6. A filler or an ellipsis makes one size into two.** Bo asks twice whether size 39 has come in.
+
+    0 product coat
+    0 say bo 39码到货了吗
+    0 say bo 39码的到货了吗
+
+- Right: one question ×1, by rule 4. They name the same size and only differ by the filler 的, which
+  README.md says is left out. 39码还有货吗 and 39码的还有货吗 do merge.
+- Seen: both are shown. With an answer for the first, the second gets no reply and goes to the host.
+- It's the same for XL到货了吗, 大码到货了吗, 39码几天能发货 and 39码包退吗, each with 的 after its size.
+  主播……39码还有货吗 is also apart from 39码还有货吗, though 主播。。。39码还有货吗 isn't.
+
+### For the owner to decide
+README.md, NOTES.md or the Go package's comments allow each of these, or don't rule it out. I saw
+each, and it could hurt a user.
+
+- **A partly filled `Tuning` can silence the whole show.** `&digest.Tuning{MinLikeness: 70}` is
+  accepted, with a patience of 0. Ten minutes with a question and a tick each second then released
+  nothing, and gave no error. Only a Go comment says to start from `UsualTuning`. Should a patience of
+  0 be refused?
+- **The suggested fillers mix up the host and the product.** 主播多大 (how old are you?) and 这个多大
+  (how big is this?) share a count and an answer, at a likeness of 100%. So do 主播多高？ and 这个多高？,
+  and 主播穿的多大码 (what size are you wearing?) and 这件穿多大码.
+- **The suggested cheers swallow complaints.** 怎么这么久还不发货 and 怎么这么久还没退款 (why haven't I
+  been refunded yet?) are cheers, so the host never sees them.
+- **What two questions have in common can outweigh what they ask.** 有货吗[捂脸][比心][玫瑰][鼓掌] and
+  包邮吗 with the same four emoji share a count and an answer. So do 身高160体重120斤穿什么码 and
+  身高160体重120斤穿什么颜色. 订单号202701081234能退款吗 is counted under 订单号202701081234发货了吗, and
+  iphone-15-pro-max有货吗 under iphone-15-pro-max多少钱.
+- **More unlisted words and signs merge.** Within a question, these share a count and an answer: 1克拉
+  (a carat) and 1克 (a gram), 加小码 (XS) and 小码, 早上8点 and 晚上8点, >XL and <XL, and 120斤↑ and 120斤↓.
+  These share a count: 不到XL and 超过XL, and 男孩140斤 and 男士140斤.
+- **A space doesn't part 美 from 女.** 好美 女款还有货吗 (women's) merges with 好美 同款还有货吗.
+- **A tick each second, as README.md suggests, falls short of a fast pace.** With a real `time.Ticker`
+  and questions always waiting, paces of 30, 45 and 60 gave 24, 30 and 44 a minute. A pace of 6 gave 6.
+- **A server that vendors its modules can't build.** After `go mod vendor`, `go build` stops with
+  `digest.h: No such file or directory`.
