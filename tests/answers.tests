@@ -1,14 +1,7 @@
 // Checks that the host can answer a question once, for everyone who asks it.
 
 import digest { Answer, Comment, Digest, Outcome, Release, Reply, Settings, Tuning }
-import ./chat { new_show, replay_settings, say }
-
-// Gives an answer that nobody is waiting for, and returns the outcome for a viewer who asks for it.
-fn answer(edit show: Digest, wordings: List<Text>, text: Str, product: Text? = "coat") -> Outcome {
-  given = show.give_answer(Answer { text, wordings, product })
-  expect given.viewers.is_empty()
-  :answered(Reply { id: given.id, text })
-}
+import ./chat { answer, new_show, replay_settings, say }
 
 test "each viewer who asks gets the answer once, and the host isn't shown them" {
   var show = new_show()

@@ -1,6 +1,6 @@
 // Helpers for tests that play a few comments with the Go replay's cues, fillers and size words.
 
-import digest { Comment, Digest, Outcome, Settings }
+import digest { Answer, Comment, Digest, Outcome, Reply, Settings, Tuning }
 
 fn listed(words: Str) -> List<Text> { words.words().map(word => "{word}") }
 
@@ -10,6 +10,17 @@ pub const replay_settings = Settings {
   cheer_cues: listed("666 哈哈 好看 漂亮 买了 冲 爱了 👍 ❤ 这么 那么 怎么这么 么么哒"),
   fillers: listed("主播 请问 这个 这件 这款 啊 呀 呢 哦 的"),
   size_words: listed("家庭装 旅行装"),
+}
+
+// The same, with the replay's synonyms.
+pub const four_sets = Settings {
+  ..replay_settings,
+  synonyms: [
+    ["多少钱", "什么价", "怎么卖"],
+    ["钱", "米", "块"],
+    ["什么", "啥"],
+    ["吗", "么", "嘛"],
+  ],
 }
 
 pub fn new_show(settings: Settings = replay_settings) -> Digest {
@@ -22,9 +33,28 @@ pub fn say(edit show: Digest, viewer: Str, text: Str) -> Outcome {
   show.add_comment(Comment { viewer, text })
 }
 
+// Gives an answer that nobody is waiting for, and returns the outcome for a viewer who asks for it.
+pub fn answer(
+  edit show: Digest,
+  wordings: List<Text>,
+  text: Str,
+  product: Text? = "coat",
+) -> Outcome {
+  given = show.give_answer(Answer { text, wordings, product })
+  expect given.viewers.is_empty()
+  :answered(Reply { id: given.id, text })
+}
+
 // What becomes of these texts in a new show, if each comes from a different viewer.
 pub fn outcomes_of(texts: [Str], settings: Settings = replay_settings) -> List<Outcome> {
   var show = new_show(settings), outcomes = List<Outcome>()
   for at, text in texts { outcomes.push(say(edit show, "viewer {at}", text)) }
   outcomes
+}
+
+// A way to write part of a question, and what it says about the size.
+pub data Part { text: Text, meaning: Text }
+
+pub fn spellings(meaning: Str, texts: [Str]) -> List<Part> {
+  texts.map(text => Part { text, meaning })
 }

@@ -1,6 +1,7 @@
 // Checks which sizes and numbers keep questions apart, in a show that supplies no size words.
 
 import digest { Comment, Digest, Outcome, Release, Settings, Tuning }
+import ./chat { spellings, Part }
 
 const settings = Settings {
   per_minute: 6,
@@ -104,11 +105,6 @@ test "sizes that no list knows merge until the shop supplies them" {
   var listed = Digest.new(Settings { ..settings, size_words: ["孕妇", "老人"] })
   expect ask_all(edit listed, texts) == [:started, :started]
 }
-
-// A way to write part of a question, and what it says about the size.
-data Part { text: Text, meaning: Text }
-
-fn spellings(meaning: Str, texts: [Str]) -> List<Part> { texts.map(text => Part { text, meaning }) }
 
 // Returns every question that has one choice from each of these parts, in this order.
 fn every_question() -> List<Part> {

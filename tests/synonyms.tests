@@ -1,16 +1,9 @@
 // Checks that a shop can list words that mean the same.
 
 import digest { Answer, Digest, Release, Reply, Settings, Tuning }
-import ./chat { new_show, outcomes_of, replay_settings, say }
+import ./chat { four_sets, new_show, outcomes_of, replay_settings, say }
 
 fn with_sets(synonyms: List<List<Text>>) -> Settings { Settings { ..replay_settings, synonyms } }
-
-const four_sets = with_sets([
-  ["多少钱", "什么价", "怎么卖"],
-  ["钱", "米", "块"],
-  ["什么", "啥"],
-  ["吗", "么", "嘛"],
-])
 
 test "synonyms share one group, which is shown as its first viewer wrote it" {
   var show = new_show(four_sets)
