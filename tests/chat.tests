@@ -1,6 +1,6 @@
 // Helpers for tests that play a few comments with the Go replay's cues, fillers and size words.
 
-import digest { Answer, Comment, Digest, Outcome, Reply, Settings, Tuning }
+import digest { Answer, Comment, Digest, Outcome, Reply, Settings }
 
 fn listed(words: Str) -> List<Text> { words.words().map(word => "{word}") }
 
