@@ -1,6 +1,6 @@
 // Helpers for tests that play a few comments with the Go replay's cues, fillers and size words.
 
-import digest { Answer, Comment, Digest, Outcome, Reply, Settings }
+import digest { Answer, Comment, Digest, Outcome, Reply, Settings, Tuning }
 
 fn listed(words: Str) -> List<Text> { words.words().map(word => "{word}") }
 
@@ -57,4 +57,32 @@ pub data Part { text: Text, meaning: Text }
 
 pub fn spellings(meaning: Str, texts: [Str]) -> List<Part> {
   texts.map(text => Part { text, meaning })
+}
+
+// Returns every text that has one choice from each of these lists, in this order.
+pub fn every_joining(lists: [List<Part>]) -> List<Part> {
+  var joined = spellings("", [""])
+  for parts in lists {
+    joined = joined.flat_map(start => parts.map(part => Part {
+      text: start.text + part.text,
+      meaning: "{start.meaning} {part.meaning}",
+    }))
+  }
+
+  joined
+}
+
+// Asks about each part, as many viewers and as one. At a likeness of 1 the wordings all match, so
+// only their sizes can keep them apart.
+pub fn expect_grouped_by_meaning(parts: [Part], settings: Settings = four_sets) {
+  for again in [Outcome.joined, :repeated] {
+    var show = new_show(Settings { ..settings, tuning: Tuning { min_likeness: 1 } })
+    var asked = Set<Text>()
+    for at, part in parts {
+      viewer = "viewer {if again == :joined { at } else { 0 }}"
+      expected: Outcome = if asked.has(part.meaning) { again } else { :started }
+      expect (part.text, say(edit show, viewer, "{part.text}，可以吗")) == (part.text, expected)
+      asked.add(part.meaning)
+    }
+  }
 }

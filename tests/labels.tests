@@ -1,7 +1,10 @@
 // Checks the sizes that are labeled with 码, such as 大码 and 39码.
 
-import digest { Release }
-import ./chat { answer, four_sets, new_show, outcomes_of, say }
+import digest { Release, Settings }
+import ./chat {
+  answer, every_joining, expect_grouped_by_meaning, four_sets, new_show, outcomes_of, say,
+  spellings,
+}
 
 test "size large isn't lost in a question about the coat" {
   var show = new_show(four_sets)
@@ -29,4 +32,21 @@ test "码 adds nothing to a number, a longer size or 多大" {
   )
 
   expect outcomes_of(texts, four_sets) == [:started, :joined]
+}
+
+test "a size is grouped with its own spellings, and with no word that shares its character" {
+  var sizes = spellings("", [""])
+  for c in "大中小均长長短宽寬窄高厚薄深双雙".chars {
+    sizes += spellings("size {c}", ["{c}码", "{c}碼", "{c} 码", "请问{c}码的"])
+      + spellings("some word with {c}", ["{c}衣服", "{c}孩子", "很{c}", "多{c}", "多{c}码"])
+  }
+
+  for size in "39 XL 加大 特大 超大 最大 特小 超小 最小 加长 偏大".words() {
+    sizes += spellings(size, [size, "{size}码", "{size}碼"])
+  }
+
+  // A shop may list a size of one character too.
+  size_words: List<Text> = each(["偏大"], ["偏大", "大", "中"])
+  styles = spellings("", [""]) + spellings("long", ["，长款"]) + spellings("men's", ["，男款"])
+  expect_grouped_by_meaning(every_joining([sizes, styles]), Settings { ..four_sets, size_words })
 }

@@ -1,7 +1,7 @@
 // Checks which sizes and numbers keep questions apart, in a show that supplies no size words.
 
 import digest { Comment, Digest, Outcome, Release, Settings, Tuning }
-import ./chat { spellings, Part }
+import ./chat { every_joining, spellings, Part }
 
 const settings = Settings {
   per_minute: 6,
@@ -123,15 +123,7 @@ fn every_question() -> List<Part> {
     + spellings("130", ["130斤"])
     + spellings("three", ["三岁"])
 
-  var questions = openings
-  for parts in [wearers, bounds, numbers, spellings("", ["可以穿吗"])] {
-    questions = questions.flat_map(start => parts.map(part => Part {
-      text: start.text + part.text,
-      meaning: "{start.meaning} {part.meaning}",
-    }))
-  }
-
-  questions
+  every_joining([openings, wearers, bounds, numbers, spellings("", ["可以穿吗"])])
 }
 
 // At a likeness of 1 the wordings all match, so only their sizes can keep these apart.
