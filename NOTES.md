@@ -66,6 +66,8 @@
 - Times are rounded down to whole microseconds before they're compared.
 - Sizes and numbers have to come in the same order, with the same units and labels, so 120斤 isn't
   merged with a bare 120. The exception is 码: 39码 is the same as 39.
+- 码 does count straight after a size of one character, so 均码 is apart from 平均, and 大码 from 大的.
+  大碼 is the same size. It doesn't count after 多 and a size, even in 很多大码.
 - Numbers are compared as written, so 120 isn't 一百二十.
 - A sign belongs to its number, and so does 第, so a side counts in 不到-5度, 超过¥100 and 超过第2.
 - Unlisted words around a number are the shop's to list. Until it does, 5美元 merges with 5欧元, 胸90
@@ -85,5 +87,5 @@
 - A number inside a cheer or a filler still counts as one, so 666多少钱 isn't merged with 多少钱.
 - The digits inside a squared character don't join those beside it, so 2㏠ isn't 21日.
 - Traditional and simplified characters are different characters, so cues should list both if needed.
-  The exception is 超過 before a number. The library's own words for sizes and numbers are known in
-  both spellings, so 美碼8 is apart from 英碼8, but also from 美码8.
+  The exceptions are 超過 before a number, and 碼 after a size. The library's own words for sizes and
+  numbers are known in both spellings, so 美碼8 is apart from 英碼8, but also from 美码8.

@@ -73,7 +73,7 @@ pub fn measures_in(text: [Char], shop_size_words: Phrases) -> List<Char> {
   claim if not has_everyday_one(text) { numbers_in(result, true) == numbers_in(text, true) }
 
   var measures = List<Char>(), size_word_end = 0, measure_end = 0, may_be_unit = false
-  var qualifier_end = 0
+  var qualifier_end = 0, is_after_lone_size = false
   for at, c in text {
     invariant measures.filter(Char.is_digit) == text[..at].filter(Char.is_digit)
     invariant measure_end <= at
@@ -83,6 +83,7 @@ pub fn measures_in(text: [Char], shop_size_words: Phrases) -> List<Char> {
     proof next_char(measures, text, at, at == measure_end, false)
     proof next_char(measures, text, at, at == measure_end, true)
     rest = text[at..]
+    is_lone_size = at >= size_word_end and is_size_char_at(text, at)
     size_word = max(size_words.longest_prefix(rest), shop_size_words.longest_prefix(rest))
     size_word_end = max(size_word_end, at + size_word)
     qualifier_end = max(qualifier_end, at + qualifier_size_at(text, at))
@@ -97,9 +98,18 @@ pub fn measures_in(text: [Char], shop_size_words: Phrases) -> List<Char> {
       proof one_more(measures, kept)
       measures.push(kept)
       may_be_unit = false  // A qualifier has no unit, so 男款 is the same size as 男码.
-    } else if is_wording(c) and c is not '码' | '碼' {
+    } else if c is '码' | '碼' {
+      // One character could be part of any word, so it takes this to tell 大码 from 大衣.
+      if is_after_lone_size {
+        prove not is_in_number('码', true)
+        proof one_more(measures, '码')
+        measures.push('码')
+      }
+    } else if is_wording(c) {
       may_be_unit = false  // A unit may follow punctuation or 码, as in 120(公斤) and 38码以上.
     }
+
+    is_after_lone_size = is_lone_size
   }
 
   measures
@@ -130,6 +140,13 @@ fn is_measure_at(text: [Char], at: Int, may_be_unit: Bool) -> Bool {
   if may_be_unit and unit_chars.has(c) { return true }
   if is_sign_at(text, at) { return is_number_at(text, at) }
   joiner_chars.has(c) and is_between_numerals(text, at)
+}
+
+// Whether this character could name a size by itself. After 多 it only asks for one, as in 多大码.
+fn is_size_char_at(text: [Char], at: Int) -> Bool {
+  require 0 <= at < text.size
+
+  size_chars.has(text[at]) and not (at > 0 and text[at - 1] == '多')
 }
 
 // Whether a numeral here would be the rest of a number that has begun, as in 十一, 一米一 and 第一.

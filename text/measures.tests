@@ -100,7 +100,8 @@ test "each word for a size is found with any label, and no everyday word hides i
       expect measures("有{size}{label}吗") == "{size}{label}"
     }
 
-    expect measures("有{size}码吗") == size and measures("有{size}的吗") == size
+    expect measures("有{size}的吗") == size
+    expect measures("有{size}码吗") == if size.char_count() == 1 { "{size}码" } else { size }
   }
 }
 
