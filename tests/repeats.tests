@@ -1,7 +1,7 @@
 // Checks that one viewer counts once, however they repeat their question.
 
 import digest { Release, Settings, Tuning }
-import ./chat { new_show, outcomes_of, replay_settings, say }
+import ./chat { four_sets, new_show, outcomes_of, replay_settings, say }
 
 test "a doubled comment is a repeat" {
   var show = new_show()
@@ -129,4 +129,16 @@ test "a cheer is still a cheer if it's copies of a question" {
   expect outcomes_of(["哈?", "哈哈?", "么么哒么么哒"]) == [:started, :cheer, :cheer]
   expect outcomes_of(["么", "么么"], Settings { ..replay_settings, cheer_cues: ["么么"] })
     == [:started, :cheer]
+}
+
+test "a viewer who sends up to six copies of their height and weight is shown once" {
+  piece = each("1米6穿什么码100斤", "一米六穿什么码100斤", "1.6米穿什么码100斤")
+  var show = new_show(four_sets)
+  expect say(edit show, "bo", piece) == :started
+  for more in 1..6 {
+    expect say(edit show, "bo", piece + " {piece}".repeat(more)) == :repeated
+  }
+
+  expect show.tick(1s) is some(release) and release.text == piece and release.count == 1
+  expect show.tick(11s) is none
 }
