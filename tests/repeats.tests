@@ -142,3 +142,24 @@ test "a viewer who sends up to six copies of their height and weight is shown on
   expect show.tick(1s) is some(release) and release.text == piece and release.count == 1
   expect show.tick(11s) is none
 }
+
+// The end of one copy and the start of the next are only one number if nothing parts them, and the
+// second could be the rest of the first, as the 6 of 1米6 is.
+test "copies count once whatever numbers they start and end with" {
+  whole = "160 1米6 一米六 1.6米 55公斤 55kg 3岁 两件 39码 9块9".words().list()
+  start = each(whole + ["6", "65", "六", "半", "4码", "3个月", "5毛"])
+  for end in "100斤 一百斤 50公斤 1米 1.6米 2尺 9块 99元 5毛 3岁 2件 39码 3点".words() {
+    var show = new_show(Settings { ..four_sets, tuning: Tuning { min_likeness: 100 } })
+    piece = "{start}可以吗{end}"
+    expect say(edit show, "bo", piece) == :started
+
+    // 点 is also a decimal point, as in 3点1米.
+    may_touch = whole.has(start) and end != "3点"
+    for gap in [" ", "\u{3000}", "，", "？", if may_touch { "" } else { "  " }] {
+      for more in 1..6 {
+        text = piece + "{gap}{piece}".repeat(more)
+        expect (text, say(edit show, "bo", text)) == (text, :repeated)
+      }
+    }
+  }
+}
