@@ -34,7 +34,7 @@
 - Punctuation that ends every copy of a doubled comment can be a synonym, or part of one.
 - Settings are refused if a set of synonyms has fewer than two words, or if a word is blank, isn't
   UTF-8 or is listed twice. Two words that only differ in case, width or spaces are the same word, but
-  a space between two letters or numerals counts, as it does in a cue.
+  a space that parts two numbers or words in letters counts, as it does in a cue.
 - Likeness goes by whole percentages, rounded down, for answers as for groups. So 85.7% ties with 85.1%.
 - Answers are numbered from 1 in the order they're given. One that's refused takes no number.
 - An answer's text is blank if it has only spaces, of any width, and invisible characters.
@@ -52,7 +52,7 @@
 - A number runs from one copy into the next whenever they meet inside what could be one number, with
   its signs, as in 1.5, 1/2, -5 and 一米六. So 39码有吗.39码有吗. is compared whole, even with a space
   after the dot. A unit or a side that only meets a number there doesn't count, so two copies of
-  39码怎么抢不到 or of 160穿什么码100斤 are doubled.
+  39码怎么抢不到 or of 1米6穿什么码100斤 are doubled. A space after a unit always parts two copies.
 - A repeat doesn't keep a question from going stale. If it's dropped unshown, or closed by an answer,
   its viewers may ask again.
 - A viewer who asks during the cooldown isn't counted, and may ask again after it. The cooldown runs

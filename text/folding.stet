@@ -3,13 +3,15 @@
 
 import unicode
 import ./numbers { keeps_numbers, next_char, numbers_in }
+import ./units { may_go_on }
 
 const han_numerals = Set.of(
   "零一二三四五六七八九十百千万亿两俩仨半幺廿卅壹贰叁肆伍陆柒捌玖拾佰仟萬億兩倆貳參叄陸🔟".char_list()
 )
 
 // Returns the text in lower case and ordinary width, without invisible characters or spaces. One
-// space is kept where two numbers or spelled words would run together, so "1 5" isn't read as 15.
+// space is kept where two numbers or spelled words would run together, so "1 5" isn't read as 15,
+// nor "1米 4" as 1米4.
 pub fn fold(text: Str) -> List<Char> {
   // Dropping the spaces neither loses a number nor joins two.
   claim numbers_in(result, false) == numbers_in(as_read(text), false)
@@ -29,7 +31,10 @@ pub fn fold(text: Str) -> List<Char> {
       continue
     }
 
-    if is_after_space and folded.last() is some(last) and run_together(last, c) { folded.push(' ') }
+    if is_after_space and folded.last() is some(last) {
+      if run_together(last, c) or may_go_on(folded, c) { folded.push(' ') }
+    }
+
     folded.push(c)
     is_after_space = false
   }

@@ -12,6 +12,7 @@ test "spaces and invisible characters are dropped" {
 test "a space that parts two numbers or words is kept" {
   expect fold("160   120") == "160 120".char_list()
   expect fold("2 XL") == "2 xl".char_list()
+  expect fold("1 米 4") == "1米 4".char_list() and fold("多少米 4") == "多少米4".char_list()
 }
 
 test "the digits inside a squared character don't join those beside it" {

@@ -9,6 +9,7 @@
 import ./folding { is_alphabetic, is_numeral, is_wording, run_together }
 import ./numbers { is_in_number, keeps_numbers, next_char, numbers_in, one_more }
 import ./phrases { Phrases }
+import ./units { inner_unit_chars, unit_chars }
 
 // These tell sizes apart wherever they stand, as in 大码, 均码 and 加长.
 const size_chars = Set.of("大中小均长長短宽寬窄高厚薄深双雙".char_list())
@@ -36,18 +37,11 @@ const denial_words = known(
     + "沒 沒有 別 不會 有沒有 會不會"
 )
 
-// These count after a number, a size or each other, as in 120公斤 and 大杯. 码 isn't one,
-// since it only means "size", and 39码 is the same as 39.
-const unit_chars = Set.of(
-  [
-    "公市毫厘分英平立方米寸吋尺斤克吨磅盎司升度瓦安伏匹核号號段代款版档层人",
-    "个個件只支条條对套包袋盒箱瓶罐桶杯碗份片粒颗张卷提抽岁歲年月周天日时点點秒期",
-    "元块塊毛角折倍成多来几以之上下内到至釐噸檔層隻對顆張捲週時來幾內%‰°+",
-  ].join("").char_list()
+// A number with one of these is a whole one, and never the rest of another, as in 100斤1米6.
+const whole_units = known(
+  "米 斤 公斤 千克 kg 岁 元 块 个 件 只 支 条 双 对 套 包 袋 盒 箱 瓶 罐 桶 杯 份 片 粒 颗 张 卷 "
+    + "歲 塊 個 隻 條 雙 對 顆 張 捲"
 )
-
-// A number can go on after these units, as in 一米一 and 九块一.
-const inner_unit_chars = Set.of("米尺寸斤元块塊毛角点點".char_list())
 
 // These count before a number, alone or together, as in .5, -5, >$20, 几十 and 第2.
 const sign_chars = Set.of(".-−+<>≤≥≦≧$¥€£负負几幾第".char_list())
@@ -228,13 +222,23 @@ fn is_link_at(text: [Char], at: Int) -> Bool {
 
   if not is_between_numerals(text, at) { return false }
   c = text[at]
-
-  // Three digits after a unit are a new number, as in 100斤160.
-  if inner_unit_chars.has(c) {
-    return text[at + 1..].first_items(3).count(Char.is_digit) < 3
-  }
-
+  if inner_unit_chars.has(c) { return not is_new_number(c, text[at + 1..]) }
   c is '.' | '-' | '−' | '+' or joiner_chars.has(c)
+}
+
+// Whether the text starts with a number of its own, though it comes straight after another's unit.
+// It does in 100斤160, 100斤1米6 and 100斤29码, but not in 1米65, 2块5毛 or 1点5米.
+fn is_new_number(unit_before: Char, text: [Char]) -> Bool {
+  digits = text.first_items(3).count(Char.is_digit)
+  if digits == 3 { return true }
+  if unit_before is '点' | '點' { return false }
+
+  end = text.find_where(c => not is_numeral(c) and c != '.') else return false
+  rest = text[end..]
+  if rest is ['码' | '碼', ..] { return digits == 2 }
+  whole_units.longest_prefix(rest) > 0
+    and everyday_words.longest_prefix(rest) == 0
+    and rest is not ['个' | '個', '月', ..]
 }
 
 fn is_between_numerals(text: [Char], at: Int) -> Bool {

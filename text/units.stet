@@ -1,0 +1,27 @@
+// Knows the units that follow a number, and which of them the number can go on after.
+
+import ./folding { is_numeral }
+
+// These count after a number, a size or each other, as in 120公斤 and 大杯. 码 isn't one,
+// since it only means "size", and 39码 is the same as 39.
+pub const unit_chars = Set.of(
+  [
+    "公市毫厘分英平立方米寸吋尺斤克吨磅盎司升度瓦安伏匹核号號段代款版档层人",
+    "个個件只支条條对套包袋盒箱瓶罐桶杯碗份片粒颗张卷提抽岁歲年月周天日时点點秒期",
+    "元块塊毛角折倍成多来几以之上下内到至釐噸檔層隻對顆張捲週時來幾內%‰°+",
+  ].join("").char_list()
+)
+
+// A number can go on after these units, as in 一米一 and 九块一.
+pub const inner_unit_chars = Set.of("米尺寸斤元块塊毛角点點".char_list())
+
+// Whether this character could be more of a number that the text ends with, as 6 is after 1米.
+pub fn may_go_on(text: [Char], next: Char) -> Bool {
+  unit = text.last() else return false
+  is_numeral(next) and inner_unit_chars.has(unit) and ends_in_amount(text)
+}
+
+// Whether the text ends with a number, and any units after it.
+fn ends_in_amount(text: [Char]) -> Bool {
+  text.last_where(c => not unit_chars.has(c)) is some(c) and is_numeral(c)
+}
