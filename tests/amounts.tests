@@ -1,6 +1,9 @@
 // Checks numbers that have units, and what may come between one of those and the next number.
 
-import ./chat { answer, four_sets, new_show, outcomes_of, say }
+import ./chat {
+  answer, every_joining, expect_grouped_by_meaning, four_sets, new_show, outcomes_of, say,
+  spellings, Part,
+}
 
 test "a height and a size aren't taken for one longer height" {
   var show = new_show(four_sets)
@@ -21,4 +24,41 @@ test "a comma between two whole numbers makes no difference" {
   )
 
   expect outcomes_of(texts, four_sets) == [:started, :joined]
+}
+
+const partings = [" ", "\u{3000}", "，", "、", "？", "😀", "的", "，主播", "的宝宝能不能穿", "还是"]
+
+// Each of these is meant just as it's written.
+fn each_of(words: Str) -> List<Part> {
+  words.words().map(word => Part { text: word, meaning: word })
+}
+
+test "one number is never grouped with its two parts, whatever comes between those" {
+  (starts, ends) = each(
+    (
+      "1米 一米 2尺 1英尺 3寸 2斤 1公斤 5磅 1吨 1升 3克 9块 9塊 5元 3毛 8折 36度",
+      "4 65 六 半 8寸 5毛 2两 9包邮",
+    ),
+    ("1岁 一岁 1歲 2年 3月 3个月 38周 1天 1小时 3点 1分", "半 3 3个月 5号 10天 30分"),
+    ("1点 一點", "5米 五斤"),
+    ("1个 两瓶 3包 2件 2双 37码 37碼", "半"),
+  )
+
+  between = spellings("one number", [""]) + spellings("two numbers", partings)
+  expect_grouped_by_meaning(every_joining([each_of(starts), between, each_of(ends)]))
+}
+
+// The replay's synonyms read 米 and 块 as 钱, which is no unit.
+test "two whole numbers are grouped whatever comes between them" {
+  (starts, ends) = each(
+    (
+      "100斤 50公斤 1米 3岁 99元 9块 2件",
+      "160 1米6 一米六 1.6米 30斤 55kg 5岁 9块9 两件 3袋 2个 29码",
+    ),
+    ("第二件 第2瓶 2双 39码", each("半价", "半袖", "半身裙", "半个月", "4")),
+    ("3岁 2件", "一般穿哪个"),
+  )
+
+  between = spellings("", [""]) + spellings("", partings)
+  expect_grouped_by_meaning(every_joining([each_of(starts), between, each_of(ends)]))
 }
