@@ -52,7 +52,8 @@
 - A number runs from one copy into the next whenever they meet inside what could be one number, with
   its signs, as in 1.5, 1/2, -5 and 一米六. So 39码有吗.39码有吗. is compared whole, even with a space
   after the dot. A unit or a side that only meets a number there doesn't count, so two copies of
-  39码怎么抢不到 or of 1米6穿什么码100斤 are doubled. A space after a unit always parts two copies.
+  39码怎么抢不到 or of 1米6穿什么码100斤 are doubled. A space after a unit always parts two copies,
+  and a number only runs on after 米, 尺, 寸, 斤, 元, 块, 毛, 角 or 点.
 - A repeat doesn't keep a question from going stale. If it's dropped unshown, or closed by an answer,
   its viewers may ask again.
 - A viewer who asks during the cooldown isn't counted, and may ask again after it. The cooldown runs
@@ -68,6 +69,10 @@
   merged with a bare 120. The exception is 码: 39码 is the same as 39.
 - 码 does count straight after a size of one character, so 均码 is apart from 平均, and 大码 from 大的.
   大碼 is the same size. It doesn't count after 多 and a size, even in 很多大码.
+- Two digits before 码 are a new number, so 120斤29码 is 120斤，29码. After 点 only three digits are,
+  since 1点5米 is one number. 个月 isn't a new number's unit, so 1岁3个月 is apart from 1岁，3个月.
+- 半 goes on from any unit, as in 两瓶半 and 37码半. But after 件, 码 and other units that only count,
+  半价, 半袖, 半身, 半个, 半天 and 半年 are words of their own.
 - Numbers are compared as written, so 120 isn't 一百二十.
 - A sign belongs to its number, and so does 第, so a side counts in 不到-5度, 超过¥100 and 超过第2.
 - Unlisted words around a number are the shop's to list. Until it does, 5美元 merges with 5欧元, 胸90

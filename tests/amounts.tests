@@ -41,7 +41,7 @@ test "one number is never grouped with its two parts, whatever comes between tho
     ),
     ("1岁 一岁 1歲 2年 3月 3个月 38周 1天 1小时 3点 1分", "半 3 3个月 5号 10天 30分"),
     ("1点 一點", "5米 五斤"),
-    ("1个 两瓶 3包 2件 2双 37码 37碼", "半"),
+    ("1个 两瓶 3包 2件 2双 37码 38碼", "半"),
   )
 
   between = spellings("one number", [""]) + spellings("two numbers", partings)

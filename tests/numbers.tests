@@ -47,7 +47,7 @@ test "every Chinese numeral and every letter is kept, and isn't run into a neigh
 
 test "the 一 of an everyday word is only left out if it doesn't end a number" {
   word = each("一下", "一样", "一起", "一直", "一般", "一定", "一共", "一些")
-  expect measures("看{word}") == "" and measures("看{word}一米六") == "一米六"
+  expect measures("看{word}") == "" and measures("看{word}一米六") == "一米＿六"
   expect measures("二十{word}").starts_with("二十一")
 }
 

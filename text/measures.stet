@@ -9,7 +9,7 @@
 import ./folding { is_alphabetic, is_numeral, is_wording, run_together }
 import ./numbers { is_in_number, keeps_numbers, next_char, numbers_in, one_more }
 import ./phrases { Phrases }
-import ./units { inner_unit_chars, unit_chars }
+import ./units { inner_unit_chars, is_inner_unit, may_go_on, unit_chars }
 
 // These tell sizes apart wherever they stand, as in 大码, 均码 and 加长.
 const size_chars = Set.of("大中小均长長短宽寬窄高厚薄深双雙".char_list())
@@ -42,6 +42,13 @@ const whole_units = known(
   "米 斤 公斤 千克 kg 岁 元 块 个 件 只 支 条 双 对 套 包 袋 盒 箱 瓶 罐 桶 杯 份 片 粒 颗 张 卷 "
     + "歲 塊 個 隻 條 雙 對 顆 張 捲"
 )
+
+// After a unit such as 件, these are words of their own, as in 第二件半价.
+const half_words = known("半价 半袖 半身 半个 半天 半年 半價 半個")
+
+// This is put where a number goes on after its unit, so that 1米4 isn't the same as 1米，4. Folded
+// text never has it.
+const link = '＿'
 
 // These count before a number, alone or together, as in .5, -5, >$20, 几十 and 第2.
 const sign_chars = Set.of(".-−+<>≤≥≦≧$¥€£负負几幾第".char_list())
@@ -82,7 +89,12 @@ pub fn measures_in(text: [Char], shop_size_words: Phrases) -> List<Char> {
     size_word_end = max(size_word_end, at + size_word)
     qualifier_end = max(qualifier_end, at + qualifier_size_at(text, at))
     if c.is_digit() or at < size_word_end or is_measure_at(text, at, may_be_unit) {
-      if at > measure_end and needs_gap(measures, text, at) { measures.push(' ') }
+      if may_be_unit and is_rest_of_number(text, at) {
+        measures.push(link)
+      } else if at > measure_end and needs_gap(measures, text, at) {
+        measures.push(' ')
+      }
+
       measures.push(c)
       measure_end = at + 1
       may_be_unit = true
@@ -108,6 +120,8 @@ pub fn measures_in(text: [Char], shop_size_words: Phrases) -> List<Char> {
 
   measures
 }
+
+pub fn without_links(measures: [Char]) -> List<Char> { measures.filter(c => c != link) }
 
 // Whether the text has a word such as 一下 that isn't the end of a number, as it is in 十一下单.
 pub spec fn has_everyday_one(text: [Char]) -> Bool {
@@ -226,9 +240,17 @@ fn is_link_at(text: [Char], at: Int) -> Bool {
   c is '.' | '-' | '−' | '+' or joiner_chars.has(c)
 }
 
+// Whether a number goes on here after its unit, as in 1米4 and 1岁半.
+fn is_rest_of_number(text: [Char], at: Int) -> Bool {
+  require 0 <= at < text.size
+
+  at > 0 and may_go_on(text[..at], text[at]) and not is_new_number(text[at - 1], text[at..])
+}
+
 // Whether the text starts with a number of its own, though it comes straight after another's unit.
 // It does in 100斤160, 100斤1米6 and 100斤29码, but not in 1米65, 2块5毛 or 1点5米.
 fn is_new_number(unit_before: Char, text: [Char]) -> Bool {
+  if not is_inner_unit(unit_before) { return half_words.longest_prefix(text) > 0 }
   digits = text.first_items(3).count(Char.is_digit)
   if digits == 3 { return true }
   if unit_before is '点' | '點' { return false }

@@ -5,7 +5,7 @@ fn measures(text: Str) -> Text {
 
 test "numbers are found with their units and labels" {
   expect measures("身高160，体重 120 斤穿什么") == "高160体重120斤"
-  expect measures("一米六五能穿XL吗") == "一米六五 xl"
+  expect measures("一米六五能穿XL吗") == "一米＿六五 xl"
   expect measures("1.5米的床，200*230行吗") == "1.5米200*230"
   expect measures("有家庭装吗") == "家庭装"
 }

@@ -2,7 +2,7 @@
 
 import ./copies { copy_with_ending, single_copy }
 import ./cues { Cues }
-import ./measures { measures_in }
+import ./measures { measures_in, without_links }
 import ./pairs { Pairs }
 import ./phrases { Phrases }
 import ./synonyms { Synonyms }
@@ -23,8 +23,11 @@ pub fn Reading.of(folded: [Char], cues: Cues, synonyms: Synonyms) -> Reading {
 
 pub fn Reading.measures(self, size_words: Phrases) -> Measures {
   typed = measures_in(@typed, size_words)
-  reworded = @reworded else return Measures { typed, reworded: typed }
-  Measures { typed, reworded: measures_in(reworded, size_words) }
+
+  // Only what was typed says where a number ends. If 米 is read as 钱, which is no unit, the 1 of
+  // 100斤1米6 would seem to be the rest of 100斤.
+  reworded = @reworded else return Measures { typed, reworded: without_links(typed) }
+  Measures { typed, reworded: without_links(measures_in(reworded, size_words)) }
 }
 
 pub fn Reading.pairs(self, fillers: Phrases) -> Pairs {

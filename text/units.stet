@@ -12,16 +12,26 @@ pub const unit_chars = Set.of(
   ].join("").char_list()
 )
 
-// A number can go on after these units, as in 一米一 and 九块一.
+// A number often goes on after these units, as in 一米一 and 九块一.
 pub const inner_unit_chars = Set.of("米尺寸斤元块塊毛角点點".char_list())
 
-// Whether this character could be more of a number that the text ends with, as 6 is after 1米.
+// It also can after these, as in 1岁3个月 and 36度5, though a new one is as likely to follow.
+const other_inner_unit_chars = Set.of("岁歲年月周週天时時分度折升克吨噸吋磅".char_list())
+
+pub fn is_inner_unit(c: Char) -> Bool { inner_unit_chars.has(c) or other_inner_unit_chars.has(c) }
+
+// Whether this character could be more of a number that the text ends with, as 6 is after 1米. 半
+// could be after any unit, as in 两瓶半 and 37码半.
 pub fn may_go_on(text: [Char], next: Char) -> Bool {
   unit = text.last() else return false
-  is_numeral(next) and inner_unit_chars.has(unit) and ends_in_amount(text)
+  ((is_inner_unit(unit) and is_numeral(next)) or (next == '半' and is_in_unit(unit)))
+    and ends_in_amount(text)
 }
 
 // Whether the text ends with a number, and any units after it.
 fn ends_in_amount(text: [Char]) -> Bool {
-  text.last_where(c => not unit_chars.has(c)) is some(c) and is_numeral(c)
+  text.last_where(c => not is_in_unit(c)) is some(c) and is_numeral(c)
 }
+
+// The 双 of 2双 and the 小 of 1小时 are found as sizes, so they aren't listed as units.
+fn is_in_unit(c: Char) -> Bool { unit_chars.has(c) or c is '码' | '碼' | '双' | '雙' | '小' }
