@@ -62,3 +62,13 @@ test "two whole numbers are grouped whatever comes between them" {
   between = spellings("", [""]) + spellings("", partings)
   expect_grouped_by_meaning(every_joining([each_of(starts), between, each_of(ends)]))
 }
+
+test "an amount doesn't get the answer for one with another sign" {
+  var show = new_show(four_sets)
+  wordings: List<Text> = ["这个是5斤×2袋吗", "是20元/2件吗", "500ml*2瓶多少钱", "价格是100$吗"]
+  a = answer(edit show, wordings, "是的")
+  expect say(edit show, "ann", "是5斤×2袋吗") == a
+  for text in ["这个是5斤/2袋吗", "是20元×2件吗", "500ml/2瓶多少钱", "价格是100￥吗"] {
+    expect (text, say(edit show, "bo", text)) == (text, :started)
+  }
+}
