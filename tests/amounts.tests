@@ -72,3 +72,50 @@ test "an amount doesn't get the answer for one with another sign" {
     expect (text, say(edit show, "bo", text)) == (text, :started)
   }
 }
+
+test "each sign between two numbers counts, whatever unit the first has" {
+  start = each(
+    "5",
+    "5斤",
+    "五公斤",
+    "120(公斤)",
+    "500ml",
+    "500 ml",
+    "39码",
+    "3双",
+    "2小时",
+    "50%",
+    "9$",
+    "5斤多",
+  )
+  var signs = spellings("none", ["，", "，还有", "。。。"])
+  for sign in "。·–—~〜/\u{2044}:*×-−+".chars {
+    signs += spellings("{sign}", ["{sign}", " {sign} "])
+  }
+
+  expect_grouped_by_meaning(every_joining([each_of(start), signs, each_of("2袋 两件 半斤 ¥20")]))
+}
+
+test "each currency counts, before a number or after it" {
+  currencies = spellings("", [""])
+    + spellings("dollar", ["$", "＄", " $ "])
+    + spellings("yuan", ["¥", "￥"])
+    + each_of("€ £")
+  numbers = each_of("100 一百 9.9 100多 5k")
+  expect_grouped_by_meaning(every_joining([currencies, numbers, currencies]))
+}
+
+test "a sign is punctuation unless it has a number on each side" {
+  (before, after) = each(
+    ("身高160体重", "120"),
+    ("长200宽", "230"),
+    ("39码的问一下", "2件"),
+    ("XL", "2件"),
+    ("5斤", "包邮"),
+    ("5斤", "一般"),
+    ("2件", "第二件"),
+  )
+
+  texts = ["，", "：", "~", "。", "/"].map(sign => "{before}{sign}{after}")
+  expect_grouped_by_meaning(spellings("", texts.map(text => text[..])))
+}
