@@ -74,6 +74,7 @@
 - 半 goes on from any unit, as in 两瓶半 and 37码半. But after 件, 码 and other units that only count,
   半价, 半袖, 半身, 半个, 半天 and 半年 are words of their own.
 - Numbers are compared as written, so 120 isn't 一百二十.
+- A currency has its place, so 100$ is apart from $100. 5度-3度 is a range, and apart from 5度，-3度.
 - A sign belongs to its number, and so does 第, so a side counts in 不到-5度, 超过¥100 and 超过第2.
 - Unlisted words around a number are the shop's to list. Until it does, 5美元 merges with 5欧元, 胸90
   with 腰90, and 120斤不到 or 超过了120斤 with 120斤. An everyday word can also hide a size, so 大家庭装

@@ -93,7 +93,11 @@ test "each sign between two numbers counts, whatever unit the first has" {
     signs += spellings("{sign}", ["{sign}", " {sign} "])
   }
 
-  expect_grouped_by_meaning(every_joining([each_of(start), signs, each_of("2袋 两件 半斤 ¥20")]))
+  expect_grouped_by_meaning(every_joining([
+    spellings("", [start]),
+    signs,
+    each_of("2袋 两件 半斤 ¥20"),
+  ]))
 }
 
 test "each currency counts, before a number or after it" {
@@ -118,4 +122,10 @@ test "a sign is punctuation unless it has a number on each side" {
 
   texts = ["，", "：", "~", "。", "/"].map(sign => "{before}{sign}{after}")
   expect_grouped_by_meaning(spellings("", texts.map(text => text[..])))
+}
+
+test "a range isn't taken for a number and a negative one" {
+  start = each("10", "10度", "10码", "10cm")
+  between = spellings("range", ["-", " - "]) + spellings("negative", ["，-", "还是-"])
+  expect_grouped_by_meaning(every_joining([each_of(start), between, each_of("5 5度")]))
 }

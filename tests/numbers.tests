@@ -52,7 +52,7 @@ test "the 一 of an everyday word is only left out if it doesn't end a number" {
 }
 
 // Splits a text into its numbers and codes, each with any point and sign that come before a
-// numeral.
+// numeral. After a number, x is a unit, so 1x-5 is a range as 1-5 is.
 fn read_numbers(text: Str) -> List<Text> {
   var numbers: List<Text> = [""]
   chars = text.char_list()
@@ -63,7 +63,12 @@ fn read_numbers(text: Str) -> List<Text> {
     has_both = (c, after) is ('-', '.') | ('.', '-')
     is_sign = c is '.' | '-' and following[if has_both { 1 } else { 0 }] is '1' | '5' | '一' | '十'
     is_idle_space = c == ' ' and (before is '.' | '-' or after is '.' | '-')
-    if is_sign and before is not '1' | '5' | '一' | '十' | '.' | '-' { numbers.push("") }
+    is_range =
+      (before, c) == ('x', '-') and chars[..at].any(other => other is '1' | '5' | '一' | '十')
+    if is_sign and not is_range and before is not '1' | '5' | '一' | '十' | '.' | '-' {
+      numbers.push("")
+    }
+
     if is_sign or c is '1' | '5' | '一' | '十' | 'x' {
       numbers[numbers.size - 1].push_char(c)
     } else if not is_idle_space {

@@ -9,7 +9,7 @@
 import ./folding { is_alphabetic, is_numeral, is_wording, run_together }
 import ./numbers { is_in_number, keeps_numbers, next_char, numbers_in, one_more }
 import ./phrases { Phrases }
-import ./units { inner_unit_chars, is_inner_unit, may_go_on, unit_chars }
+import ./units { ends_in_amount, inner_unit_chars, is_inner_unit, may_go_on, unit_chars }
 
 // These tell sizes apart wherever they stand, as in 大码, 均码 and 加长.
 const size_chars = Set.of("大中小均长長短宽寬窄高厚薄深双雙".char_list())
@@ -53,7 +53,7 @@ const link = '＿'
 // These count before a number, alone or together, as in .5, -5, >$20, 几十 and 第2.
 const sign_chars = Set.of(".-−+<>≤≥≦≧$¥€£负負几幾第".char_list())
 
-// These count between two numbers, as in 1/2 and 200*230, and are punctuation anywhere else.
+// These count between two numbers, as in 1/2 and 5斤×2, and are punctuation anywhere else.
 const joiner_chars = Set.of("。·–—~〜/\u{2044}:*×".char_list())
 
 // The first character of each of these looks like a number, a size or a unit, but isn't one. 一
@@ -88,10 +88,11 @@ pub fn measures_in(text: [Char], shop_size_words: Phrases) -> List<Char> {
     size_word = max(size_words.longest_prefix(rest), shop_size_words.longest_prefix(rest))
     size_word_end = max(size_word_end, at + size_word)
     qualifier_end = max(qualifier_end, at + qualifier_size_at(text, at))
-    if c.is_digit() or at < size_word_end or is_measure_at(text, at, may_be_unit) {
+    joins_amounts = may_be_unit and is_between_amounts(measures, text, at)
+    if c.is_digit() or at < size_word_end or joins_amounts or is_measure_at(text, at, may_be_unit) {
       if may_be_unit and is_rest_of_number(text, at) {
         measures.push(link)
-      } else if at > measure_end and needs_gap(measures, text, at) {
+      } else if at > measure_end and not joins_amounts and needs_gap(measures, text, at) {
         measures.push(' ')
       }
 
@@ -267,12 +268,39 @@ fn is_between_numerals(text: [Char], at: Int) -> Bool {
   0 < at < text.size - 1 and is_numeral(text[at - 1]) and is_numeral(text[at + 1])
 }
 
+// Whether this is a joiner or a dash with a number straight after it, and the end of another or of
+// its unit straight before it, as in 5斤×2, 39码-40 and 120(公斤)/2.
+fn is_between_amounts(measures: [Char], text: [Char], at: Int) -> Bool {
+  require 0 <= at < text.size
+
+  // A dash is read as the start of the second number.
+  start = if joiner_chars.has(text[at]) {
+    at + 1
+  } else if is_dash(text[at]) {
+    at
+  } else {
+    return false
+  }
+
+  before = text[..at].last() else return false
+  (is_wording(before) or unit_chars.has(before) or before == ')')
+    and is_number_at(text, start)
+    and text.get(at + 1) != '第'
+    and ends_in_amount(measures)
+}
+
+fn is_dash(c: Char) -> Bool { c is '-' | '−' }
+
 // Whether a character would change the number before it, if the text between them were left out.
 fn needs_gap(measures: [Char], text: [Char], at: Int) -> Bool {
   require 0 <= at < text.size
 
   last = measures.last() else return false
-  run_together(last, text[at]) or (is_numeral(last) and text[at] != '第' and is_number_at(text, at))
+  if run_together(last, text[at]) { return true }
+  if text[at] == '第' or not is_number_at(text, at) { return false }
+
+  // 5度，-3度 is no range.
+  is_numeral(last) or (is_dash(text[at]) and ends_in_amount(measures))
 }
 
 fn known(words: Str) -> Phrases {

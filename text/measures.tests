@@ -92,7 +92,7 @@ const listed_sizes = "大 中 小 均 长 長 短 宽 寬 窄 高 厚 薄 深 �
   + "裙长 脚长 直径 容量"
 
 const listed_units = "公市毫厘分英平立方米寸吋尺斤克吨磅盎司升度瓦安伏匹核号號段代款版档层人个個件只支条條对套包袋盒箱瓶罐"
-  + "桶杯碗份片粒颗张卷提抽岁歲年月周天日时点點秒期元块塊毛角折倍成多来几以之上下内到至%‰°+"
+  + "桶杯碗份片粒颗张卷提抽岁歲年月周天日时点點秒期元块塊毛角折倍成多来几以之上下内到至%‰°+$¥€£"
 
 test "each word for a size is found with any label, and no everyday word hides it" {
   for size in listed_sizes.words() {

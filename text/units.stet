@@ -1,6 +1,6 @@
 // Knows the units that follow a number, and which of them the number can go on after.
 
-import ./folding { is_numeral }
+import ./folding { is_alphabetic, is_numeral, is_wording }
 
 // These count after a number, a size or each other, as in 120公斤 and 大杯. 码 isn't one,
 // since it only means "size", and 39码 is the same as 39.
@@ -8,7 +8,7 @@ pub const unit_chars = Set.of(
   [
     "公市毫厘分英平立方米寸吋尺斤克吨磅盎司升度瓦安伏匹核号號段代款版档层人",
     "个個件只支条條对套包袋盒箱瓶罐桶杯碗份片粒颗张卷提抽岁歲年月周天日时点點秒期",
-    "元块塊毛角折倍成多来几以之上下内到至釐噸檔層隻對顆張捲週時來幾內%‰°+",
+    "元块塊毛角折倍成多来几以之上下内到至釐噸檔層隻對顆張捲週時來幾內%‰°+$¥€£",
   ].join("").char_list()
 )
 
@@ -21,16 +21,18 @@ const other_inner_unit_chars = Set.of("岁歲年月周週天时時分度折升�
 pub fn is_inner_unit(c: Char) -> Bool { inner_unit_chars.has(c) or other_inner_unit_chars.has(c) }
 
 // Whether this character could be more of a number that the text ends with, as 6 is after 1米. 半
-// could be after any unit, as in 两瓶半 and 37码半.
+// could be after any unit but a symbol, as in 两瓶半 and 37码半.
 pub fn may_go_on(text: [Char], next: Char) -> Bool {
   unit = text.last() else return false
-  ((is_inner_unit(unit) and is_numeral(next)) or (next == '半' and is_in_unit(unit)))
+  ((is_inner_unit(unit) and is_numeral(next))
+      or (next == '半' and is_in_unit(unit) and is_wording(unit)))
     and ends_in_amount(text)
 }
 
-// Whether the text ends with a number, and any units after it.
-fn ends_in_amount(text: [Char]) -> Bool {
-  text.last_where(c => not is_in_unit(c)) is some(c) and is_numeral(c)
+// Whether the text ends with a number, and any units after it, as in 5公斤 and 500 ml.
+pub fn ends_in_amount(text: [Char]) -> Bool {
+  before_units = text.last_where(c => not (is_in_unit(c) or is_alphabetic(c) or c == ' '))
+  before_units is some(c) and is_numeral(c)
 }
 
 // The 双 of 2双 and the 小 of 1小时 are found as sizes, so they aren't listed as units.
