@@ -45,6 +45,16 @@ pub fn answer(
   :answered(Reply { id: given.id, text })
 }
 
+// Checks that one viewer's second text is a repeat of their first, and gets the answer to it.
+pub fn expect_same_question(first: Str, second: Str) {
+  var show = new_show(four_sets)
+  expect say(edit show, "bo", first) == :started and say(edit show, "bo", second) == :repeated
+
+  var answered = new_show(four_sets)
+  a = answer(edit answered, [first], "是的")
+  expect say(edit answered, "bo", second) == a
+}
+
 // What becomes of these texts in a new show, if each comes from a different viewer.
 pub fn outcomes_of(texts: [Str], settings: Settings = replay_settings) -> List<Outcome> {
   var show = new_show(settings), outcomes = List<Outcome>()

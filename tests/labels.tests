@@ -2,8 +2,8 @@
 
 import digest { Release, Settings }
 import ./chat {
-  answer, every_joining, expect_grouped_by_meaning, four_sets, new_show, outcomes_of, say,
-  spellings,
+  answer, every_joining, expect_grouped_by_meaning, expect_same_question, four_sets, new_show,
+  outcomes_of, say, spellings,
 }
 
 test "size large isn't lost in a question about the coat" {
@@ -49,4 +49,21 @@ test "a size is grouped with its own spellings, and with no word that shares its
   size_words: List<Text> = each(["偏大"], ["偏大", "大", "中"])
   styles = spellings("", [""]) + spellings("long", ["，长款"]) + spellings("men's", ["，男款"])
   expect_grouped_by_meaning(every_joining([sizes, styles]), Settings { ..four_sets, size_words })
+}
+
+test "a filler after a size doesn't make a repeat count" {
+  (size, question) = each(
+    ("39码", "到货了吗"),
+    ("XL", "到货了吗"),
+    ("大码", "到货了吗"),
+    ("39码", "几天能发货"),
+    ("39码", "包退吗"),
+  )
+
+  expect_same_question("{size}{question}", "{size}的{question}")
+}
+
+test "a filler still parts a bare number from a unit, and a side still counts after 码" {
+  texts = each(["20的包什么时候发货", "20包什么时候发货"], ["39码以上还有货吗", "39码还有货吗"])
+  expect outcomes_of(texts, four_sets) == [:started, :started]
 }
