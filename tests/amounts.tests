@@ -1,7 +1,7 @@
 // Checks numbers that have units, and what may come between one of those and the next number.
 
 import ./chat {
-  answer, every_joining, expect_grouped_by_meaning, four_sets, new_show, outcomes_of, say,
+  answer, each_of, every_joining, expect_grouped_by_meaning, four_sets, new_show, outcomes_of, say,
   spellings, Part,
 }
 
@@ -27,11 +27,6 @@ test "a comma between two whole numbers makes no difference" {
 }
 
 const partings = [" ", "\u{3000}", "，", "、", "？", "😀", "的", "，主播", "的宝宝能不能穿", "还是"]
-
-// Each of these is meant just as it's written.
-fn each_of(words: Str) -> List<Part> {
-  words.words().map(word => Part { text: word, meaning: word })
-}
 
 test "one number is never grouped with its two parts, whatever comes between those" {
   (starts, ends) = each(

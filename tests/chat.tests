@@ -69,6 +69,11 @@ pub fn spellings(meaning: Str, texts: [Str]) -> List<Part> {
   texts.map(text => Part { text, meaning })
 }
 
+// Each of these words is meant just as it's written.
+pub fn each_of(words: Str) -> List<Part> {
+  words.words().map(word => Part { text: word, meaning: word })
+}
+
 // Returns every text that has one choice from each of these lists, in this order.
 pub fn every_joining(lists: [List<Part>]) -> List<Part> {
   var joined = spellings("", [""])

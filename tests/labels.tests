@@ -2,8 +2,8 @@
 
 import digest { Release, Settings }
 import ./chat {
-  answer, every_joining, expect_grouped_by_meaning, expect_same_question, four_sets, new_show,
-  outcomes_of, say, spellings,
+  answer, each_of, every_joining, expect_grouped_by_meaning, expect_same_question, four_sets,
+  new_show, outcomes_of, say, spellings, Part,
 }
 
 test "size large isn't lost in a question about the coat" {
@@ -66,4 +66,38 @@ test "a filler after a size doesn't make a repeat count" {
 test "a filler still parts a bare number from a unit, and a side still counts after 码" {
   texts = each(["20的包什么时候发货", "20包什么时候发货"], ["39码以上还有货吗", "39码还有货吗"])
   expect outcomes_of(texts, four_sets) == [:started, :started]
+}
+
+// Some of these have a unit, 码 or punctuation in them, and two overlap.
+const fillers: List<Text> = [
+  "的", "啊", "主播", "这个", "这件", "这款", "问一下", "码数", "[点赞]", "啊哈", "哈喽",
+]
+
+test "fillers after 码 or letters never change a size, whatever follows them" {
+  size = each("39码", "三十九碼", "大码", "加大码", "多大码", "欧码", "XL", "2XL码", "500ml")
+  between = spellings("", ["", "，", "的啊", "，主播，", "啊哈喽"])
+    + fillers.map(text => Part { text, meaning: "" })
+  words =
+    each_of("到货 几天 包退 周末 上架 版型 以上 以下 之内 瓶 袋 米色 长款 男款 到41码 不到120斤")
+  parts = every_joining([spellings("", [size]), between, spellings("", [""]) + words])
+  expect_grouped_by_meaning(parts, Settings { ..four_sets, fillers })
+}
+
+test "a filler doesn't hide a sign after 码 or letters" {
+  between = spellings("", ["", "的", "啊这个"])
+  signs = spellings("", ["，"]) + each_of("× / -")
+  expect_grouped_by_meaning(every_joining([each_of("39码 500ml"), between, signs, each_of("2")]))
+}
+
+test "a size isn't taken for an amount, with a filler after it or without" {
+  size = spellings("size", ["6码", "6码的", "6碼啊"]) + spellings("amount", ["6"])
+  expect_grouped_by_meaning(every_joining([size, each_of("包 袋 月底 号 米 件")]))
+}
+
+test "a side, a range or a color is the same after 码 as after the bare number" {
+  size = spellings("", ["39", "39码", "39码的"])
+  expect_grouped_by_meaning(every_joining([
+    size,
+    each_of("以上 以下 到41 到货 几天 包退 米色 日码 + /40"),
+  ]))
 }
