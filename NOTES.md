@@ -1,11 +1,9 @@
 # Notes
 
 ## Open questions about the spec
-- **May synonyms make two sizes, numbers or colors the same?** We chose no, since rule 2 outranks the
-  ticket: with 钱, 米, 块 as a set, 有2米的吗 would be merged with 有2块的吗, and get its answer. The cost
-  is that 100米 stays apart from 100块 when both are money, 啥色 from 什么色, and ok吗 from 可以吗.
-- **Are the fillers themselves read through the synonyms?** We chose no: they're looked for as they're
-  listed. So with the set 宝子, 主播, the filler 主播 is no longer left out, unless 宝子 is a filler too.
+- **Is 39码 still 39 before what could be a unit?** We chose no, since rule 2 comes first. A filler after
+  码 changes nothing, so 6码的月底能到吗 (size 6) would otherwise get the answer to 6月底能到吗 (June).
+  The cost is that 39码周末到吗 is apart from 39周末到吗.
 
 ## Rules that must always hold
 1. Every question that I'm shown is something a viewer really wrote, word for word.
@@ -27,6 +25,8 @@
 - For groups, repeats, the cooldown and answers, each word in a set of synonyms is read as the first
   of its set. Words are found from left to right, the longest at each place, and fillers are left out
   afterward. What's put in isn't searched again.
+- Fillers are looked for as they're listed. So with the set 宝子, 主播, the filler 主播 is no longer left
+  out, unless 宝子 is a filler too.
 - Whether a comment is a question, and whether it's doubled, goes by what was typed.
 - Sizes, numbers, colors and words in letters have to be the same both as typed and as read. So with
   the set 家庭装, 全家装, where only the first is a size word, 全家装 is apart from it and from no size.
@@ -66,7 +66,10 @@
   change nothing. A tick far in the future is believed, so pass a monotonic time.
 - Times are rounded down to whole microseconds before they're compared.
 - Sizes and numbers have to come in the same order, with the same units and labels, so 120斤 isn't
-  merged with a bare 120. The exception is 码: 39码 is the same as 39.
+  merged with a bare 120. The exception is 码: 39码 is the same as 39, unless a unit follows.
+  Words for a side or a range, as in 39码以上 and 39码到41, aren't such units, and nor are 包退 and 包换.
+- Only a filler that was typed as it's listed is passed over after 码 or letters, and not its synonyms.
+  One that starts with a unit is still read as that unit.
 - 码 does count straight after a size of one character, so 均码 is apart from 平均, and 大码 from 大的.
   大碼 is the same size. It doesn't count after 多 and a size, even in 很多大码.
 - Two digits before 码 are a new number, so 120斤29码 is 120斤，29码. After 点 only three digits are,

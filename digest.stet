@@ -163,7 +163,8 @@ pub type Digest {
     was_written(@heard, group.first.viewer, group.first.text)
   }
   claim every _, group in @board.groups {
-    group.first.topic.measures == measures_of(group.first.text, @cues, @size_words, @synonyms)
+    group.first.topic.measures
+        == measures_of(group.first.text, @cues, @size_words, @fillers, @synonyms)
       and group.first.pairs == pairs_of(group.first.text, @cues, @fillers, @synonyms)
   }
 
@@ -178,7 +179,8 @@ pub type Digest {
   }
 
   claim every entry in @board.counted {
-    entry.question.topic.measures == measures_of(entry.question.text, @cues, @size_words, @synonyms)
+    entry.question.topic.measures
+        == measures_of(entry.question.text, @cues, @size_words, @fillers, @synonyms)
       and entry.question.pairs.sorted
         == pairs_of(entry.question.text, @cues, @fillers, @synonyms).sorted
   }
@@ -245,17 +247,23 @@ spec fn was_asked(
 ) -> Bool {
   any comment in comments {
     comment.viewer == viewer
-      and measures_of(comment.text, cues, size_words, synonyms) == measures
+      and measures_of(comment.text, cues, size_words, fillers, synonyms) == measures
       and pairs_of(comment.text, cues, fillers, synonyms) == pairs
   }
 }
 
-fn measures_of(text: Str, cues: Cues, size_words: Phrases, synonyms: Synonyms) -> Measures {
+fn measures_of(
+  text: Str,
+  cues: Cues,
+  size_words: Phrases,
+  fillers: Phrases,
+  synonyms: Synonyms,
+) -> Measures {
   // So questions whose viewers typed different sizes never merge, whatever the synonyms are.
-  claim result.typed == measures_in(single_copy(folding.fold(text), cues), size_words)
+  claim result.typed == measures_in(single_copy(folding.fold(text), cues), size_words, fillers)
   claim if synonyms.is_empty() { result.reworded == without_links(result.typed) }
 
-  Reading.of(folding.fold(text), cues, synonyms).measures(size_words)
+  Reading.of(folding.fold(text), cues, synonyms).measures(size_words, fillers)
 }
 
 fn pairs_of(text: Str, cues: Cues, fillers: Phrases, synonyms: Synonyms) -> Pairs {
@@ -283,7 +291,10 @@ fn question_of(
   Question {
     viewer: comment.viewer,
     text: comment.text,
-    topic: Topic { product, measures: measures_of(comment.text, cues, size_words, synonyms) },
+    topic: Topic {
+      product,
+      measures: measures_of(comment.text, cues, size_words, fillers, synonyms),
+    },
     pairs: pairs_of(comment.text, cues, fillers, synonyms),
   }
 }
@@ -453,8 +464,8 @@ export fn Digest.add_comment(edit self, comment: Comment) -> Outcome fails Probl
   // viewer could see.
   claim every id, group in @board.groups {
     if not identical((old @board.groups).get(id), some(group)) {
-      measures_of(group.first.text, @cues, @size_words, @synonyms)
-          == measures_of(comment.text, @cues, @size_words, @synonyms)
+      measures_of(group.first.text, @cues, @size_words, @fillers, @synonyms)
+          == measures_of(comment.text, @cues, @size_words, @fillers, @synonyms)
         and group.first.topic.product
           == @timeline.product_at(max(@now - (comment.lag else @usual_lag), 0s))
     }
@@ -488,7 +499,10 @@ export fn Digest.add_comment(edit self, comment: Comment) -> Outcome fails Probl
   // before.
   seen_at = max(@now - lag, 0s)
   reading = Reading.of(folded, @cues, @synonyms)
-  topic = Topic { product: @timeline.product_at(seen_at), measures: reading.measures(@size_words) }
+  topic = Topic {
+    product: @timeline.product_at(seen_at),
+    measures: reading.measures(@size_words, @fillers),
+  }
 
   pairs = reading.pairs(@fillers)
   question = Question { viewer: comment.viewer, text: comment.text, topic, pairs }
@@ -503,7 +517,7 @@ export fn Digest.add_comment(edit self, comment: Comment) -> Outcome fails Probl
     @synonyms,
   ) by {
     prove @heard[@heard.size - 1] == comment
-    prove measures_of(comment.text, @cues, @size_words, @synonyms) == asked.topic.measures
+    prove measures_of(comment.text, @cues, @size_words, @fillers, @synonyms) == asked.topic.measures
     prove pairs_of(comment.text, @cues, @fillers, @synonyms) == asked.pairs
   }
 
@@ -595,14 +609,14 @@ fn wordings_of(
   claim result.size == answer.wordings.size
   claim every at, text in answer.wordings {
     result[at].topic.product == answer.product
-      and result[at].topic.measures == measures_of(text, cues, size_words, synonyms)
+      and result[at].topic.measures == measures_of(text, cues, size_words, fillers, synonyms)
       and result[at].pairs == pairs_of(text, cues, fillers, synonyms)
   }
 
   answer.wordings.map(text => Wording {
     topic: Topic {
       product: answer.product,
-      measures: measures_of(text, cues, size_words, synonyms),
+      measures: measures_of(text, cues, size_words, fillers, synonyms),
     },
     pairs: pairs_of(text, cues, fillers, synonyms),
   })
@@ -633,7 +647,7 @@ export fn Digest.tick(edit self, now: Duration) -> Release? fails Problem {
     not @answers.covers(
       Topic {
         product: release.product,
-        measures: measures_of(release.text, @cues, @size_words, @synonyms),
+        measures: measures_of(release.text, @cues, @size_words, @fillers, @synonyms),
       },
       pairs_of(release.text, @cues, @fillers, @synonyms),
     )

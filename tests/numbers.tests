@@ -6,10 +6,10 @@ import /text/folding
 import /text/measures { measures_in }
 import /text/phrases { Phrases }
 
-const no_size_words = Phrases.of([]) else panic("none is blank")
+const no_phrases = Phrases.of([]) else panic("none is blank")
 
 fn measures(text: Str) -> Text {
-  measures_in(folding.fold(text), no_size_words).map(c => "{c}").join("")
+  measures_in(folding.fold(text), no_phrases, no_phrases).map(c => "{c}").join("")
 }
 
 fn digit_runs(text: Str) -> List<Text> {

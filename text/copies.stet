@@ -46,11 +46,18 @@ pub fn copy_with_ending(text: [Char], size: Size) -> [Char] {
 
 // Two comments that could be merged have the same numbers, as their viewers typed them, though each
 // may have them several times over.
-pub proof fn numbers_stay_apart(a: Str, b: Str, cues: Cues, shop_size_words: Phrases) {
+pub proof fn numbers_stay_apart(
+  a: Str,
+  b: Str,
+  cues: Cues,
+  shop_size_words: Phrases,
+  fillers: Phrases,
+) {
   spec one_a = single_copy(fold(a), cues)
   spec one_b = single_copy(fold(b), cues)
   spec with_one = not has_everyday_one(one_a) and not has_everyday_one(one_b)
-  claim if measures_in(one_a, shop_size_words) == measures_in(one_b, shop_size_words) {
+  claim if measures_in(one_a, shop_size_words, fillers)
+      == measures_in(one_b, shop_size_words, fillers) {
     has_numbers_of(as_read(a), one_a, with_one) and has_numbers_of(as_read(b), one_a, with_one)
   }
 }

@@ -43,6 +43,9 @@ const whole_units = known(
     + "歲 塊 個 隻 條 雙 對 顆 張 捲"
 )
 
+// These start like units, but mean the same after 39 as after 39码.
+const loose_units = known("多 来 几 以 之 上 下 内 到 至 + 包退 包换 來 幾 內 包換")
+
 // After a unit such as 件, these are words of their own, as in 第二件半价.
 const half_words = known("半价 半袖 半身 半个 半天 半年 半價 半個")
 
@@ -64,7 +67,7 @@ const everyday_words = known(
 )
 
 // Returns the numbers, units, sizes and qualifiers in folded text, in the order they were written.
-pub fn measures_in(text: [Char], shop_size_words: Phrases) -> List<Char> {
+pub fn measures_in(text: [Char], shop_size_words: Phrases, fillers: Phrases) -> List<Char> {
   // Whatever the lists of words hold, no digit is lost, added or moved.
   claim result.filter(Char.is_digit) == text.filter(Char.is_digit)
 
@@ -75,6 +78,10 @@ pub fn measures_in(text: [Char], shop_size_words: Phrases) -> List<Char> {
 
   var measures = List<Char>(), size_word_end = 0, measure_end = 0, may_be_unit = false
   var qualifier_end = 0, is_after_lone_size = false
+
+  // 码 or a letter shows that a size is whole, so a filler after it changes nothing. After a bare
+  // number, a filler shows that there's no unit, as in 20的包.
+  var is_labeled = false, filler_end = 0
   for at, c in text {
     invariant measures.filter(Char.is_digit) == text[..at].filter(Char.is_digit)
     invariant measure_end <= at
@@ -88,24 +95,38 @@ pub fn measures_in(text: [Char], shop_size_words: Phrases) -> List<Char> {
     size_word = max(size_words.longest_prefix(rest), shop_size_words.longest_prefix(rest))
     size_word_end = max(size_word_end, at + size_word)
     qualifier_end = max(qualifier_end, at + qualifier_size_at(text, at))
+    if is_labeled {
+      filler_end = max(filler_end, at + fillers.longest_prefix(rest))
+    }
+
     joins_amounts = may_be_unit and is_between_amounts(measures, text, at)
     if c.is_digit() or at < size_word_end or joins_amounts or is_measure_at(text, at, may_be_unit) {
+      is_parted =
+        is_labeled and at >= max(size_word_end, qualifier_end) and makes_amount(measures, rest)
       if may_be_unit and is_rest_of_number(text, at) {
         measures.push(link)
-      } else if at > measure_end and not joins_amounts and needs_gap(measures, text, at) {
+      } else if at > measure_end
+          and not joins_amounts
+          and (is_parted or needs_gap(measures, text, at)) {
         measures.push(' ')
       }
 
       measures.push(c)
       measure_end = at + 1
       may_be_unit = true
+      is_labeled = is_alphabetic(c) or c is '码' | '碼'
     } else if at < qualifier_end {
       prove not is_in_number('过', true) and not is_in_number(c, not has_everyday_one(text))
       kept = if c == '過' and measures.last() == '超' { '过' } else { c }  // 超過 is 超过.
       proof one_more(measures, kept)
       measures.push(kept)
       may_be_unit = false  // A qualifier has no unit, so 男款 is the same size as 男码.
+      is_labeled = false
+    } else if is_labeled and at < filler_end {
+      may_be_unit = at + 1 == filler_end  // The 个 of 这个 is no unit.
     } else if c is '码' | '碼' {
+      is_labeled = may_be_unit
+
       // One character could be part of any word, so it takes this to tell 大码 from 大衣.
       if is_after_lone_size {
         prove not is_in_number('码', true)
@@ -114,6 +135,7 @@ pub fn measures_in(text: [Char], shop_size_words: Phrases) -> List<Char> {
       }
     } else if is_wording(c) {
       may_be_unit = false  // A unit may follow punctuation or 码, as in 120(公斤) and 38码以上.
+      is_labeled = false
     }
 
     is_after_lone_size = is_lone_size
@@ -287,6 +309,14 @@ fn is_between_amounts(measures: [Char], text: [Char], at: Int) -> Bool {
     and is_number_at(text, start)
     and text.get(at + 1) != '第'
     and ends_in_amount(measures)
+}
+
+// Whether the text starts with a unit that would make an amount of the last number, if the 码
+// between them were left out. So 6码的月底 isn't read as 6月底.
+fn makes_amount(measures: [Char], text: [Char]) -> Bool {
+  last = measures.last() else return false
+  first = text.first() else return false
+  is_numeral(last) and unit_chars.has(first) and loose_units.longest_prefix(text) == 0
 }
 
 fn is_dash(c: Char) -> Bool { c is '-' | '−' }

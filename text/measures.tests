@@ -1,6 +1,6 @@
 fn measures(text: Str) -> Text {
   shop_size_words = known("家庭装 旅行装")
-  measures_in(folding.fold(text), shop_size_words).map(c => "{c}").join("")
+  measures_in(folding.fold(text), shop_size_words, known("")).map(c => "{c}").join("")
 }
 
 test "numbers are found with their units and labels" {
@@ -106,9 +106,11 @@ test "each word for a size is found with any label, and no everyday word hides i
 }
 
 test "each unit is found after a number, even past 码, and nowhere else" {
-  label = each("", "码", "碼")
+  label = each("码", "碼")
   for unit in listed_units.chars {
-    expect measures("3{label}{unit}吗") == "3{unit}" and measures("3的{unit}吗") == "3"
+    expect measures("3{unit}吗") == "3{unit}" and measures("3的{unit}吗") == "3"
+    gap = if "多来几以之上下内到至+".contains("{unit}") { "" } else { " " }
+    expect measures("3{label}{unit}吗") == "3{gap}{unit}"
   }
 }
 
@@ -120,7 +122,7 @@ test "each sign is found before a number, and each joiner only between two" {
 }
 
 test "a size word that starts inside a shop's longer one doesn't cut it short" {
-  found = measures_in(folding.fold("有新标准礼盒吗"), known("新标准礼盒"))
+  found = measures_in(folding.fold("有新标准礼盒吗"), known("新标准礼盒"), known(""))
   expect found == "新标准礼盒".char_list()
 }
 

@@ -21,13 +21,13 @@ pub fn Reading.of(folded: [Char], cues: Cues, synonyms: Synonyms) -> Reading {
   Reading { typed, reworded: synonyms.reword(copy_with_ending(folded, typed.size)) }
 }
 
-pub fn Reading.measures(self, size_words: Phrases) -> Measures {
-  typed = measures_in(@typed, size_words)
+pub fn Reading.measures(self, size_words: Phrases, fillers: Phrases) -> Measures {
+  typed = measures_in(@typed, size_words, fillers)
 
   // Only what was typed says where a number ends. If 米 is read as 钱, which is no unit, the 1 of
   // 100斤1米6 would seem to be the rest of 100斤.
   reworded = @reworded else return Measures { typed, reworded: without_links(typed) }
-  Measures { typed, reworded: without_links(measures_in(reworded, size_words)) }
+  Measures { typed, reworded: without_links(measures_in(reworded, size_words, fillers)) }
 }
 
 pub fn Reading.pairs(self, fillers: Phrases) -> Pairs {
