@@ -1,7 +1,10 @@
 // Checks that an ellipsis is punctuation, and never a decimal point.
 
 import digest { Release }
-import ./chat { expect_same_question, four_sets, new_show, outcomes_of, say }
+import ./chat {
+  each_of, every_joining, expect_grouped_by_meaning, expect_same_question, four_sets, new_show,
+  outcomes_of, say, spellings,
+}
 
 test "an ellipsis before a size doesn't make a repeat count" {
   expect_same_question("39码还有货吗", each("主播……39码还有货吗", "主播...39码还有货吗"))
@@ -26,4 +29,24 @@ test "one dot is still a decimal point, and an ellipsis still parts two numbers"
   )
 
   expect outcomes_of(texts, four_sets) == [:started, :started]
+}
+
+const ellipses = ["…", "……", "‥", "..", "...", "．．", ". . .", "….", "......."]
+const numbers = "5 三岁 40码 1.5米 -5度 ¥20 几十 第2件"
+
+test "an ellipsis parts sizes just as a comma does" {
+  starts = spellings("", ["", "主播"]) + each_of("1 1米 39码 XL 红色")
+  marks = spellings("", ["，"]) + spellings("", ellipses)
+  expect_grouped_by_meaning(every_joining([starts, marks, each_of(numbers)]))
+}
+
+test "copies count once, whatever number they start with and whatever ellipsis they end with" {
+  for number in numbers.words() {
+    for ellipsis in ellipses {
+      piece = "{number}还有吗{ellipsis}"
+      for gap in ["", " ", "，"] {
+        expect_same_question(piece, piece + "{gap}{piece}".repeat(2))
+      }
+    }
+  }
 }

@@ -51,11 +51,20 @@ test "the 一 of an everyday word is only left out if it doesn't end a number" {
   expect measures("二十{word}").starts_with("二十一")
 }
 
+// Reads each dot that's next to another as a comma.
+fn without_ellipses(text: [Char]) -> List<Char> {
+  List.filled_by(text.size, at => {
+    before = text[..at].last_where(other => other != ' ') else ','
+    after = text[at + 1..].first_where(other => other != ' ') else ','
+    if text[at] == '.' and (before == '.' or after == '.') { ',' } else { text[at] }
+  })
+}
+
 // Splits a text into its numbers and codes, each with any point and sign that come before a
 // numeral. After a number, x is a unit, so 1x-5 is a range as 1-5 is.
 fn read_numbers(text: Str) -> List<Text> {
   var numbers: List<Text> = [""]
-  chars = text.char_list()
+  chars = without_ellipses(text.char_list())
   for at, c in chars {
     before = chars[..at].last_where(other => other != ' ') else ','
     following = chars[at + 1..].filter(other => other != ' ') + [',', ',']
