@@ -32,7 +32,7 @@ test "one dot is still a decimal point, and an ellipsis still parts two numbers"
 }
 
 const ellipses = ["…", "……", "‥", "..", "...", "．．", ". . .", "….", "......."]
-const numbers = "5 三岁 40码 1.5米 -5度 ¥20 几十 第2件"
+const numbers = "5 三岁 39码 1.5米 -5度 ¥20 几十 第2件"
 
 test "an ellipsis parts sizes just as a comma does" {
   starts = spellings("", ["", "主播"]) + each_of("1 1米 39码 XL 红色")

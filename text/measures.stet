@@ -217,7 +217,7 @@ fn bound_size(text: [Char]) -> Size {
 }
 
 // Whether a number starts here, with or without signs. No number has the same sign twice, so a row
-// of dots or dashes is punctuation up to its last.
+// of dashes is punctuation up to its last.
 fn is_number_at(text: [Char], start: Int) -> Bool {
   require 0 <= start <= text.size
 
@@ -233,12 +233,12 @@ fn is_number_at(text: [Char], start: Int) -> Bool {
   false
 }
 
-// An = is only a sign as the end of <= or >=, so 身高=160 is the same as 身高160. A dot before 第
-// can't be a decimal point.
+// An = is only a sign as the end of <= or >=, so 身高=160 is the same as 身高160. A dot can't be a
+// decimal point before 第, or after another dot. Folding has made each … into three.
 fn is_sign_at(text: [Char], at: Int) -> Bool {
   require 0 <= at < text.size
 
-  if text[at..] is ['.', '第', ..] { return false }
+  if text[at..] is ['.', '第', ..] or text[..=at] is [.., '.', '.'] { return false }
   sign_chars.has(text[at]) or (text[at] == '=' and at > 0 and text[at - 1] is '<' | '>')
 }
 
