@@ -37,6 +37,20 @@ const colored_sizes: List<Text> = ["", "红色", "黑色", "红色38", "38红色
 const named_sizes: List<Text> = ["", "l", "ipad11", "iphone15", "iphone15", "ipad air"]
 const shop_sizes: List<Text> = ["", "", "", "家庭装", "旅行装", "家庭装38"]
 
+// These differ in their 码, their signs, or what comes between their numbers.
+const measured_sizes: List<Text> = [
+  "大码", "大衣", "1米4", "1米,4", "1米 4", "5斤×2", "5斤/2", "100$", "100¥", "39码几天",
+  "39码啊几天", "…39码几天", "100斤1米4", "100斤,1米4",
+]
+
+// Each of these is the same size as the one beside it.
+const respelled_sizes = Map.of_pairs([
+  ("1米 4", "1米,4"),
+  ("39码啊几天", "39码几天"),
+  ("…39码几天", "39码几天"),
+  ("100斤,1米4", "100斤1米4"),
+])
+
 // These overlap, and what's put in has listed words inside it. Some are read as a filler, as a size
 // or as a long name, and one set joins two sizes.
 const synonym_sets: List<List<Text>> = [
@@ -111,7 +125,7 @@ fn without(text: Str, phrases: [Text]) -> Text {
   rest
 }
 
-fn wording_of(text: Str) -> Text { without(text, [",", "?", " "]) }
+fn wording_of(text: Str) -> Text { without(text, [",", "?", " ", "×", "/", "$", "¥", "…"]) }
 
 fn is_question(text: Str) -> Bool {
   rest = without(text, cheer_cues)
@@ -256,11 +270,12 @@ fn pick(texts: [Text], number: Pick) -> Text { texts[number % texts.size] }
 
 // Returns one copy of a comment's text, and the sizes and numbers in it.
 fn Show.write(self, line: Line) -> (Text, Text) {
-  size = pick(@sizes, line.size)
-  if not @is_noisy { return (size + pick(wordings, line.wording), size) }
+  written = pick(@sizes, line.size)
+  size = respelled_sizes.get(written) else written
+  if not @is_noisy { return (written + pick(wordings, line.wording), size) }
 
   (opening, ending) = (pick(openings, line.opening), pick(endings, line.ending))
-  text = "{opening}{size}{pick(wordings + asides, line.wording)},{ending}"
+  text = "{opening}{written}{pick(wordings + asides, line.wording)},{ending}"
   (text, if ending == "666" { "{size} 666" } else { size })
 }
 
@@ -438,4 +453,14 @@ test "a long show with synonyms, answers and withdrawals agrees with the model" 
   (sizes, is_noisy) = each((plain_sizes, false), (plain_sizes, true), (shop_sizes, true))
   show = Show { sizes, min_likeness: each(40, 65, 100), is_noisy, synonyms: synonym_sets }
   compare(answered_steps(each(8..11)), show)
+}
+
+test "a long show with units, signs and fillers in its sizes agrees with the model" {
+  show = Show {
+    sizes: measured_sizes,
+    min_likeness: each(40, 65, 100),
+    is_noisy: each(false, true),
+  }
+
+  compare(answered_steps(each(11..14)), show)
 }
