@@ -73,7 +73,8 @@
 - 码 does count straight after a size of one character, so 均码 is apart from 平均, and 大码 from 大的.
   大碼 is the same size. It doesn't count after 多 and a size, even in 很多大码.
 - Two digits before 码 are a new number, so 120斤29码 is 120斤，29码. After 点 only three digits are,
-  since 1点5米 is one number. 个月 isn't a new number's unit, so 1岁3个月 is apart from 1岁，3个月.
+  since 1点5米 is one number. 个月, 双人, 包退 and a few more aren't a new number's unit, so 1岁3个月
+  is apart from 1岁，3个月.
 - 半 goes on from any unit, as in 两瓶半 and 37码半. But after 件, 码 and other units that only count,
   半价, 半袖, 半身, 半个, 半天 and 半年 are words of their own.
 - Numbers are compared as written, so 120 isn't 一百二十.

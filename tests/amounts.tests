@@ -124,3 +124,11 @@ test "a range isn't taken for a number and a negative one" {
   between = spellings("range", ["-", " - "]) + spellings("negative", ["，-", "还是-"])
   expect_grouped_by_meaning(every_joining([each_of(start), between, each_of("5 5度")]))
 }
+
+test "a word that only starts like a unit doesn't cut the number before it in two" {
+  (word, parting) = each(("双人床", "的"), ("雙層", "的"), ("包退", "，"), ("包邮", "，"))
+  expect_grouped_by_meaning(
+    spellings("one number", ["1米8{word}", "1米8{parting}{word}"])
+      + spellings("two numbers", ["1米，8{word}"])
+  )
+}

@@ -43,6 +43,9 @@ const whole_units = known(
     + "歲 塊 個 隻 條 雙 對 顆 張 捲"
 )
 
+// These only start like one of those, so the number before them can go on, as in 1米8双人床.
+const false_whole_units = known("个月 双人 双层 双面 包退 包换 個月 雙人 雙層 雙面 包換")
+
 // These start like units, but mean the same after 39 as after 39码.
 const loose_units = known("多 来 几 以 之 上 下 内 到 至 + 包退 包换 來 幾 內 包換")
 
@@ -283,7 +286,7 @@ fn is_new_number(unit_before: Char, text: [Char]) -> Bool {
   if rest is ['码' | '碼', ..] { return digits == 2 }
   whole_units.longest_prefix(rest) > 0
     and everyday_words.longest_prefix(rest) == 0
-    and rest is not ['个' | '個', '月', ..]
+    and false_whole_units.longest_prefix(rest) == 0
 }
 
 fn is_between_numerals(text: [Char], at: Int) -> Bool {
