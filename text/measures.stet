@@ -7,7 +7,7 @@
 // Each list has its words in both simplified and traditional characters.
 
 import ./folding { is_alphabetic, is_numeral, is_wording, run_together }
-import ./numbers { is_in_number, keeps_numbers, next_char, numbers_in, one_more }
+import ./numbers { is_in_number, keeps_numbers, next_char, next_char_marked, numbers_in, one_more }
 import ./phrases { Phrases }
 import ./units { ends_in_amount, inner_unit_chars, is_inner_unit, may_go_on, unit_chars }
 
@@ -107,10 +107,9 @@ pub fn measures_in(text: [Char], shop_size_words: Phrases, fillers: Phrases) -> 
       is_parted =
         is_labeled and at >= max(size_word_end, qualifier_end) and makes_amount(measures, rest)
       if may_be_unit and is_rest_of_number(text, at) {
+        proof next_char_marked(measures, link, text, at, at == measure_end)
         measures.push(link)
-      } else if at > measure_end
-          and not joins_amounts
-          and (is_parted or needs_gap(measures, text, at)) {
+      } else if at > measure_end and (is_parted or needs_gap(measures, text, at, joins_amounts)) {
         measures.push(' ')
       }
 
@@ -325,12 +324,12 @@ fn makes_amount(measures: [Char], text: [Char]) -> Bool {
 fn is_dash(c: Char) -> Bool { c is '-' | '−' }
 
 // Whether a character would change the number before it, if the text between them were left out.
-fn needs_gap(measures: [Char], text: [Char], at: Int) -> Bool {
+fn needs_gap(measures: [Char], text: [Char], at: Int, joins_amounts: Bool) -> Bool {
   require 0 <= at < text.size
 
   last = measures.last() else return false
   if run_together(last, text[at]) { return true }
-  if text[at] == '第' or not is_number_at(text, at) { return false }
+  if joins_amounts or text[at] == '第' or not is_number_at(text, at) { return false }
 
   // 5度，-3度 is no range.
   is_numeral(last) or (is_dash(text[at]) and ends_in_amount(measures))

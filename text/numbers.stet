@@ -49,6 +49,17 @@ pub proof fn next_char(kept: [Char], text: [Char], at: Int, is_touching: Bool, w
   claim if holds and not is_in_number(c, with_one) { keeps_numbers(kept, done, false, with_one) }
 }
 
+// It may also put a mark before that character, if the one before is no part of a number.
+pub proof fn next_char_marked(kept: [Char], mark: Char, text: [Char], at: Int, is_touching: Bool) {
+  require 0 < at < text.size
+  require not is_in_number(mark, true), not is_in_number(text[at - 1], true)
+  claim every with_one: Bool {
+    if keeps_numbers(kept, text[..at], is_touching, with_one) {
+      keeps_numbers(kept + [mark] + [text[at]], text[..at + 1], true, with_one)
+    }
+  }
+}
+
 pub proof fn one_more(text: [Char], c: Char) {
   claim every with_one: Bool {
     numbers_in(text + [c], with_one)

@@ -1,6 +1,7 @@
 // Knows the units that follow a number, and which of them the number can go on after.
 
-import ./folding { is_alphabetic, is_numeral, is_wording }
+import ./folding { is_alphabetic, is_numeral, is_wording, run_together }
+import ./numbers { is_in_number }
 
 // These count after a number, a size or each other, as in 120公斤 and 大杯. 码 isn't one,
 // since it only means "size", and 39码 is the same as 39.
@@ -23,9 +24,13 @@ pub fn is_inner_unit(c: Char) -> Bool { inner_unit_chars.has(c) or other_inner_u
 // Whether this character could be more of a number that the text ends with, as 6 is after 1米. 半
 // could be after any unit but a symbol, as in 两瓶半 and 37码半.
 pub fn may_go_on(text: [Char], next: Char) -> Bool {
+  claim if result {
+    text.size > 0 and not is_in_number(text[text.size - 1], true)
+  }
+
   unit = text.last() else return false
-  ((is_inner_unit(unit) and is_numeral(next))
-      or (next == '半' and is_in_unit(unit) and is_wording(unit)))
+  if not is_numeral(next) or run_together(unit, next) { return false }
+  (is_inner_unit(unit) or (next == '半' and is_in_unit(unit) and is_wording(unit)))
     and ends_in_amount(text)
 }
 
