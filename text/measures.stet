@@ -80,7 +80,7 @@ pub fn measures_in(text: [Char], shop_size_words: Phrases, fillers: Phrases) -> 
   claim if not has_everyday_one(text) { numbers_in(result, true) == numbers_in(text, true) }
 
   var measures = List<Char>(), size_word_end = 0, measure_end = 0, may_be_unit = false
-  var qualifier_end = 0, is_after_lone_size = false
+  var qualifier_end = 0, was_in_size_word = false
 
   // 码 or a letter shows that a size is whole, so a filler after it changes nothing. After a bare
   // number, a filler shows that there's no unit, as in 20的包.
@@ -94,7 +94,7 @@ pub fn measures_in(text: [Char], shop_size_words: Phrases, fillers: Phrases) -> 
     proof next_char(measures, text, at, at == measure_end, false)
     proof next_char(measures, text, at, at == measure_end, true)
     rest = text[at..]
-    is_lone_size = at >= size_word_end and is_size_char_at(text, at)
+    is_in_size_word = at < size_word_end  // One that began earlier, as 加大 does for 大.
     size_word = max(size_words.longest_prefix(rest), shop_size_words.longest_prefix(rest))
     size_word_end = max(size_word_end, at + size_word)
     qualifier_end = max(qualifier_end, at + qualifier_size_at(text, at))
@@ -130,7 +130,7 @@ pub fn measures_in(text: [Char], shop_size_words: Phrases, fillers: Phrases) -> 
       is_labeled = may_be_unit
 
       // One character could be part of any word, so it takes this to tell 大码 from 大衣.
-      if is_after_lone_size {
+      if not was_in_size_word and ends_in_size_char(text[..at]) {
         prove not is_in_number('码', true)
         proof one_more(measures, '码')
         measures.push('码')
@@ -140,7 +140,7 @@ pub fn measures_in(text: [Char], shop_size_words: Phrases, fillers: Phrases) -> 
       is_labeled = false
     }
 
-    is_after_lone_size = is_lone_size
+    was_in_size_word = is_in_size_word
   }
 
   measures
@@ -175,11 +175,10 @@ fn is_measure_at(text: [Char], at: Int, may_be_unit: Bool) -> Bool {
   joiner_chars.has(c) and is_between_numerals(text, at)
 }
 
-// Whether this character could name a size by itself. After 多 it only asks for one, as in 多大码.
-fn is_size_char_at(text: [Char], at: Int) -> Bool {
-  require 0 <= at < text.size
-
-  size_chars.has(text[at]) and not (at > 0 and text[at - 1] == '多')
+// Whether the last character could name a size by itself. After 多 it only asks for one, as in
+// 多大码.
+fn ends_in_size_char(text: [Char]) -> Bool {
+  text.last() is some(last) and size_chars.has(last) and text is not [.., '多', _]
 }
 
 // Whether a numeral here would be the rest of a number that has begun, as in 十一, 一米一 and 第一.

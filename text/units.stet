@@ -29,8 +29,9 @@ pub fn may_go_on(text: [Char], next: Char) -> Bool {
   }
 
   unit = text.last() else return false
-  if not is_numeral(next) or run_together(unit, next) { return false }
   (is_inner_unit(unit) or (next == '半' and is_in_unit(unit) and is_wording(unit)))
+    and is_numeral(next)
+    and not run_together(unit, next)
     and ends_in_amount(text)
 }
 
