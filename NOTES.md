@@ -97,5 +97,5 @@
 - A number inside a cheer or a filler still counts as one, so 666多少钱 isn't merged with 多少钱.
 - The digits inside a squared character don't join those beside it, so 2㏠ isn't 21日.
 - Traditional and simplified characters are different characters, so cues should list both if needed.
-  The exceptions are 超過 before a number, and 碼 after a size. The library's own words for sizes and
-  numbers are known in both spellings, so 美碼8 is apart from 英碼8, but also from 美码8.
+  The exceptions are 超過 before a number, and the 碼 of sizes such as 大碼. The library's own words for
+  sizes and numbers are known in both spellings, so 美碼8 is apart from 英碼8, but also from 美码8.

@@ -1,4 +1,5 @@
 # Reviews
+Bugs 1, 2, 4, 5 and 6 have since been fixed. Bug 3 and the other findings still stand.
 
 ## 2027-01-08, at 960f756
 I tried the Go package and the replay, with the replay's cues, fillers, size words and synonyms:
