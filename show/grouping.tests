@@ -1,21 +1,10 @@
-import /text/folding
-import /text/phrases { Phrases }
+import /text/helpers { pairs_in }
 
 const rules = Rules { min_likeness: 65, viewer_worth: 10s, patience: 3m, cooldown: 1m }
 
 fn Board.ask(edit self, viewer: Str, text: Str, now: Duration = 0s) -> Placement {
-  no_fillers = Phrases.of([]) else panic("none is blank")
-  pairs = Pairs.of(folding.fold(text), no_fillers)
-  @place(
-    Question {
-      viewer,
-      text,
-      topic: Topic { product: none, measures: Measures { typed: [], reworded: [] } },
-      pairs,
-    },
-    now,
-    now,
-  )
+  topic = Topic { product: none, measures: Measures { typed: [], reworded: [] } }
+  @place(Question { viewer, text, topic, pairs: pairs_in(text) }, now, now)
 }
 
 fn Board.show(edit self, now: Duration) -> (Text, Int)? {

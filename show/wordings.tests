@@ -1,12 +1,7 @@
-import /text/folding
-import /text/phrases { Phrases }
+import /text/helpers { pairs_in }
 import /text/reading { Measures }
 
 const topic = Topic { product: none, measures: Measures { typed: [], reworded: [] } }
-
-fn pairs_in(text: Str) -> Pairs {
-  Pairs.of(folding.fold(text), Phrases.of([]) else panic("none is blank"))
-}
 
 // Has a wording for each of 100 regions, which is put before the stem. Their answers are 1 to 100.
 fn for_regions(stem: Str) -> Wordings {

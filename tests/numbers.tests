@@ -3,13 +3,11 @@
 
 import unicode
 import /text/folding
+import /text/helpers { no_phrases, text_of }
 import /text/measures { measures_in }
-import /text/phrases { Phrases }
-
-const no_phrases = Phrases.of([]) else panic("none is blank")
 
 fn measures(text: Str) -> Text {
-  measures_in(folding.fold(text), no_phrases, no_phrases).map(c => "{c}").join("")
+  text_of(measures_in(folding.fold(text), no_phrases, no_phrases))
 }
 
 fn digit_runs(text: Str) -> List<Text> {

@@ -1,13 +1,9 @@
 import ./folding
-import ./phrases { Phrases }
+import ./helpers { phrases_of, text_of }
 
-fn phrases(texts: [Text]) -> Phrases { Phrases.of(texts) else panic("none is blank") }
+const show_cues = Cues { questions: phrases_of(["吗", "?"]), cheers: phrases_of(["好看"]) }
 
-const show_cues = Cues { questions: phrases(["吗", "?"]), cheers: phrases(["好看"]) }
-
-fn single(text: Str) -> Text {
-  single_copy(folding.fold(text), show_cues).map(c => "{c}").join("")
-}
+fn single(text: Str) -> Text { text_of(single_copy(folding.fold(text), show_cues)) }
 
 test "the single copy is the shortest piece that's a question" {
   expect single("有39吗".repeat(each(1..13))) == "有39吗"

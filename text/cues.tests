@@ -1,6 +1,8 @@
+import ./helpers { phrases_of }
+
 fn kind(text: Str) -> Kind {
-  questions = Phrases.of(["吗", "多少", "怎么", "?", "好看不"]) else panic("none is blank")
-  cheers = Phrases.of(["好看", "怎么这么", "哈哈", "666", "👍"]) else panic("none is blank")
+  questions = phrases_of(["吗", "多少", "怎么", "?", "好看不"])
+  cheers = phrases_of(["好看", "怎么这么", "哈哈", "666", "👍"])
   Cues { questions, cheers }.kind_of(folding.fold(text))
 }
 

@@ -1,6 +1,8 @@
+import ./helpers { no_phrases, phrases_of, text_of }
+
 fn measures(text: Str) -> Text {
-  shop_size_words = known("家庭装 旅行装")
-  measures_in(folding.fold(text), shop_size_words, known("")).map(c => "{c}").join("")
+  shop_size_words = phrases_of(["家庭装", "旅行装"])
+  text_of(measures_in(folding.fold(text), shop_size_words, no_phrases))
 }
 
 test "numbers are found with their units and labels" {
@@ -122,7 +124,7 @@ test "each sign is found before a number, and each joiner only between two" {
 }
 
 test "a size word that starts inside a shop's longer one doesn't cut it short" {
-  found = measures_in(folding.fold("有新标准礼盒吗"), known("新标准礼盒"), known(""))
+  found = measures_in(folding.fold("有新标准礼盒吗"), phrases_of(["新标准礼盒"]), no_phrases)
   expect found == "新标准礼盒".char_list()
 }
 

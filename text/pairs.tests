@@ -1,5 +1,7 @@
+import ./helpers { no_phrases, phrases_of }
+
 fn likeness(a: Str, b: Str) -> Int {
-  fillers = Phrases.of(["主播", "请问", "啊", "呢"]) else panic("none is blank")
+  fillers = phrases_of(["主播", "请问", "啊", "呢"])
   Pairs.of(folding.fold(a), fillers).likeness(Pairs.of(folding.fold(b), fillers))
 }
 
@@ -30,14 +32,13 @@ test "likeness is the same both ways, and from 0 to 100" (a: Text, b: Text) {
 }
 
 test "no two pairs of characters are taken for the same pair" {
-  no_fillers = Phrases.of([]) else panic("none is blank")
   var seen = Set<Pair>()
   for code in 0..0x40000 by 64 {
     second = Char.of(u32(code)) else continue
     if not folding.is_wording(second) { continue }
     for first in "一丁丂七".chars {
-      expect Pairs.of([first, second], no_fillers).sorted is [pair] and not seen.has(pair)
-      seen.extend(Pairs.of([first, second], no_fillers).sorted)
+      expect Pairs.of([first, second], no_phrases).sorted is [pair] and not seen.has(pair)
+      seen.extend(Pairs.of([first, second], no_phrases).sorted)
     }
   }
 }

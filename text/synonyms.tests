@@ -1,5 +1,7 @@
+import ./helpers { text_of }
+
 fn reworded(text: Str, sets: [List<Text>]) -> Text? {
-  Synonyms.of(sets).reword(folding.fold(text)).map(chars => chars.map(c => "{c}").join(""))
+  Synonyms.of(sets).reword(folding.fold(text)).map(chars => text_of(chars))
 }
 
 test "each listed word is read as the first of its set" {
