@@ -2,7 +2,7 @@
 
 import ./chat {
   answer, each_of, every_joining, expect_grouped_by_meaning, four_sets, new_show, outcomes_of, say,
-  spellings, Part,
+  spellings,
 }
 
 test "a height and a size aren't taken for one longer height" {

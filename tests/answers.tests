@@ -1,7 +1,7 @@
 // Checks that the host can answer a question once, for everyone who asks it.
 
-import digest { Answer, Comment, Digest, Outcome, Release, Reply, Settings, Tuning }
-import ./chat { answer, new_show, replay_settings, say }
+import digest { Answer, Comment, Digest, Outcome, Release, Reply, Settings }
+import ./chat { answer, loosest, new_show, replay_settings, say, with_likeness }
 
 test "each viewer who asks gets the answer once, and the host isn't shown them" {
   var show = new_show()
@@ -42,14 +42,14 @@ test "a viewer gets the answer for the product that they saw" {
 }
 
 test "a higher minimum likeness applies to answers too" {
-  var show = new_show(Settings { ..replay_settings, tuning: Tuning { min_likeness: 90 } })
+  var show = new_show(with_likeness(90))
   a = answer(edit show, ["多少钱"], "199元")
   expect say(edit show, "ann", "多少钱呢") == a
   expect say(edit show, "bo", "卖多少钱") == :started
 }
 
 test "a lower minimum likeness doesn't, and the whole show includes times with no product" {
-  var show = Digest.new(Settings { ..replay_settings, tuning: Tuning { min_likeness: 1 } })
+  var show = Digest.new(loosest())
   a = answer(edit show, ["包邮吗"], "包邮", none)
   expect say(edit show, "ann", "包邮吗？") == a
   expect say(edit show, "bo", "新疆包邮吗") == :started

@@ -1,4 +1,4 @@
-// Helpers for tests that play a few comments with the Go replay's cues, fillers and size words.
+// Helpers for tests that play a few comments, usually with the Go replay's settings.
 
 import digest { Answer, Comment, Digest, Outcome, Reply, Settings, Tuning }
 
@@ -22,6 +22,21 @@ pub const four_sets = Settings {
     ["吗", "么", "嘛"],
   ],
 }
+
+// A show with no cheers or size words, and only one filler.
+pub const plain_settings = Settings {
+  per_minute: 6,
+  question_cues: ["吗", "什么", "怎么"],
+  fillers: ["主播"],
+}
+
+pub fn with_likeness(min_likeness: Int, settings: Settings = replay_settings) -> Settings {
+  Settings { ..settings, tuning: Tuning { ..settings.tuning, min_likeness } }
+}
+
+// At a likeness of 1, any two wordings with a pair in common match. So only their sizes, numbers
+// and colors can keep them apart.
+pub fn loosest(settings: Settings = replay_settings) -> Settings { with_likeness(1, settings) }
 
 pub fn new_show(settings: Settings = replay_settings) -> Digest {
   var show = Digest.new(settings)
@@ -55,11 +70,17 @@ pub fn expect_same_question(first: Str, second: Str) {
   expect say(edit answered, "bo", second) == a
 }
 
-// What becomes of these texts in a new show, if each comes from a different viewer.
-pub fn outcomes_of(texts: [Str], settings: Settings = replay_settings) -> List<Outcome> {
-  var show = new_show(settings), outcomes = List<Outcome>()
+// What becomes of these texts, if each comes from a different viewer.
+pub fn say_all(edit show: Digest, texts: [Str]) -> List<Outcome> {
+  var outcomes = List<Outcome>()
   for at, text in texts { outcomes.push(say(edit show, "viewer {at}", text)) }
   outcomes
+}
+
+// The same, in a new show.
+pub fn outcomes_of(texts: [Str], settings: Settings = replay_settings) -> List<Outcome> {
+  var show = new_show(settings)
+  say_all(edit show, texts)
 }
 
 // A way to write part of a question, and what it says about the size.
@@ -87,11 +108,11 @@ pub fn every_joining(lists: [List<Part>]) -> List<Part> {
   joined
 }
 
-// Asks about each part, as many viewers and as one. At a likeness of 1 the wordings all match, so
-// only their sizes can keep them apart.
+// Asks about each part, as many viewers and as one, and checks that parts are grouped exactly when
+// they have the same meaning.
 pub fn expect_grouped_by_meaning(parts: [Part], settings: Settings = four_sets) {
   for again in [Outcome.joined, :repeated] {
-    var show = new_show(Settings { ..settings, tuning: Tuning { min_likeness: 1 } })
+    var show = new_show(loosest(settings))
     var asked = Set<Text>()
     for at, part in parts {
       viewer = "viewer {if again == :joined { at } else { 0 }}"

@@ -1,7 +1,6 @@
 // Checks that a long name in letters, such as a model's, doesn't make two questions alike.
 
-import digest { Settings, Tuning }
-import ./chat { outcomes_of, replay_settings }
+import ./chat { loosest, outcomes_of, with_likeness }
 
 test "a model's price and its stock are different questions" {
   texts = [
@@ -30,7 +29,7 @@ test "questions about a long name are grouped just as they are without it" {
     "2024macbook13",
     "Nestlé",
   )
-  settings = Settings { ..replay_settings, tuning: Tuning { min_likeness: each(1, 65, 100) } }
+  settings = with_likeness(each(1, 65, 100))
   for first in questions {
     for second in questions {
       expected = outcomes_of([first, second], settings)
@@ -49,7 +48,6 @@ test "only a run of five letters or more is left out, and only spaces and digits
 }
 
 test "different long names stay apart" {
-  loosest = Settings { ..replay_settings, tuning: Tuning { min_likeness: 1 } }
   texts = ["iphone15多少钱", "iphone16多少钱", "iphone 15多少钱", "huawei15多少钱", "多少钱"]
-  expect outcomes_of(texts, loosest) == List.filled(5, :started)
+  expect outcomes_of(texts, loosest()) == List.filled(5, :started)
 }

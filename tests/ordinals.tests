@@ -1,18 +1,15 @@
 // Checks that the second item is never taken for two items.
 
-import digest { Settings, Tuning }
-import ./chat { outcomes_of, replay_settings }
+import digest { Settings }
+import ./chat { loosest, outcomes_of }
 
 test "the price of the second item isn't the price of two" {
   texts = ["第2件多少钱", "2件多少钱", "第二件多少钱", "二件多少钱", "主播第2件多少钱啊"]
   expect outcomes_of(texts) == [:started, :started, :started, :started, :joined]
 }
 
-// At a likeness of 1 the wordings all match, so only their numbers can keep questions apart.
-const loosest = Settings { ..replay_settings, tuning: Tuning { min_likeness: 1 } }
-
 test "an ordinal is apart from its number, whatever is around it" {
-  settings = Settings { ..loosest, fillers: each(["主播"], ["第", "第2"]) }
+  settings = Settings { ..loosest(), fillers: each(["主播"], ["第", "第2"]) }
   for before in ["", "主播", "嗯...", "39码", "双十一，", "XL", "红色", "超过", "不超过", ">="] {
     for number in "2 ２ 12 二 十二 一 几十 ②".words() {
       for after in ["", "件", "的", "下单", "一般"] {
@@ -30,7 +27,7 @@ test "an ordinal is apart from its number, whatever is around it" {
 
 test "an ordinal has sides, as any number does" {
   texts = ["第2", "超过第2", "不超过第2", "不到第2", ">第2", "<第2"].map(rank => "{rank}名有奖吗")
-  expect outcomes_of(texts.map(text => text[..]), loosest) == List.filled(6, :started)
+  expect outcomes_of(texts.map(text => text[..]), loosest()) == List.filled(6, :started)
 }
 
 test "a comma or dots before an ordinal make no difference" {
@@ -41,5 +38,5 @@ test "a comma or dots before an ordinal make no difference" {
 
 test "第 with no number straight after it is ordinary wording" {
   texts = each(["这是第几件", "这是几件"], ["排第，2件多少钱", "2件多少钱"])
-  expect outcomes_of(texts, loosest) == [:started, :joined]
+  expect outcomes_of(texts, loosest()) == [:started, :joined]
 }

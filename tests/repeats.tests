@@ -1,7 +1,7 @@
 // Checks that one viewer counts once, however they repeat their question.
 
 import digest { Release, Settings, Tuning }
-import ./chat { four_sets, new_show, outcomes_of, replay_settings, say }
+import ./chat { four_sets, loosest, new_show, outcomes_of, replay_settings, say, with_likeness }
 
 test "a doubled comment is a repeat" {
   var show = new_show()
@@ -80,7 +80,7 @@ const pieces = [
 ]
 
 test "a viewer counts once, however many copies they type and whatever comes between them" {
-  var show = new_show(Settings { ..replay_settings, tuning: Tuning { min_likeness: 100 } })
+  var show = new_show(with_likeness(100))
   piece = pieces[each(0..pieces.size)]
   gaps = ["", " ", "\u{3000}", ",", "，", "、", "?", "？", "!", "！", "?! ,"]
   expect say(edit show, "bo", piece.repeat(each(1, 2))) == :started
@@ -117,10 +117,9 @@ test "a number that two copies make between them is never lost" {
     "1米65",
   )
   chars = number.chars.map(c => "{c}")
-  loosest = Settings { ..replay_settings, tuning: Tuning { min_likeness: 1 } }
   for cut in 1..chars.size {
     piece = chars[cut..].join("") + "可以吗" + chars[..cut].join("")
-    expect (piece, outcomes_of([piece, piece + piece, "{piece},{piece}"], loosest))
+    expect (piece, outcomes_of([piece, piece + piece, "{piece},{piece}"], loosest()))
       == (piece, [:started, :started, :joined])
   }
 }
@@ -149,7 +148,7 @@ test "copies count once whatever numbers they start and end with" {
   whole = "160 1米6 一米六 1.6米 55公斤 55kg 3岁 两件 39码 9块9".words().list()
   start = each(whole + ["6", "65", "六", "半", "4码", "3个月", "5毛"])
   for end in "100斤 一百斤 50公斤 1米 1.6米 2尺 9块 99元 5毛 3岁 2件 39码 3点".words() {
-    var show = new_show(Settings { ..four_sets, tuning: Tuning { min_likeness: 100 } })
+    var show = new_show(with_likeness(100, four_sets))
     piece = "{start}可以吗{end}"
     expect say(edit show, "bo", piece) == :started
 

@@ -1,109 +1,87 @@
 // Checks which sizes and numbers keep questions apart, in a show that supplies no size words.
 
-import digest { Comment, Digest, Outcome, Release, Settings, Tuning }
-import ./chat { every_joining, spellings, Part }
-
-const settings = Settings {
-  per_minute: 6,
-  question_cues: ["吗", "什么", "怎么"],
-  fillers: ["主播"],
-}
-
-// Each text comes from a different viewer.
-fn ask_all(edit show: Digest, texts: [Str]) -> List<Outcome> {
-  var outcomes = List<Outcome>()
-  for at, text in texts {
-    outcomes.push(show.add_comment(Comment { viewer: "viewer {at}", text }))
-  }
-
-  outcomes
+import digest { Release, Settings }
+import ./chat {
+  every_joining, expect_grouped_by_meaning, loosest, new_show, outcomes_of, plain_settings, say,
+  say_all, spellings, Part,
 }
 
 test "the host hears about both men's and women's sizes" {
-  var show = Digest.new(settings)
+  var show = new_show(plain_settings)
   texts = ["男码还有货吗", "女码还有货吗", "主播，女码还有货吗？"]
-  expect ask_all(edit show, texts) == [:started, :started, :joined]
+  expect say_all(edit show, texts) == [:started, :started, :joined]
   expect show.tick(0s) is some(Release { text: "女码还有货吗", count: 2, .. })
   expect show.tick(10s) is some(Release { text: "男码还有货吗", count: 1, .. })
 }
 
 test "a viewer's question about another size is no repeat" {
-  var show = Digest.new(settings)
-  expect show.add_comment(Comment { viewer: "ann", text: "男码42有货吗" }) == :started
-  expect show.add_comment(Comment { viewer: "ann", text: "女码42有货吗" }) == :started
-  expect show.add_comment(Comment { viewer: "ann", text: "男码42有货吗" }) == :repeated
+  var show = new_show(plain_settings)
+  expect say(edit show, "ann", "男码42有货吗") == :started
+  expect say(edit show, "ann", "女码42有货吗") == :started
+  expect say(edit show, "ann", "男码42有货吗") == :repeated
 }
 
 test "children's and adults' sizes stay apart, whatever the likeness and the fillers" {
-  var show = Digest.new(
-    each(
-      settings,
-      Settings { ..settings, tuning: Tuning { min_likeness: 1 } },
-      Settings { ..settings, fillers: ["主播", "男", "女", "童", "成人"] },
-    )
-  )
+  settings = each(plain_settings, loosest(plain_settings), Settings {
+    ..plain_settings,
+    fillers: ["主播", "男", "女", "童", "成人"],
+  })
 
   texts = ["童码什么时候补货", "成人码什么时候补货", "男童130还有货吗", "女童130还有货吗"]
-  expect ask_all(edit show, texts) == [:started, :started, :started, :started]
+  expect outcomes_of(texts, settings) == [:started, :started, :started, :started]
 }
 
 test "under a number, over it and the number itself stay apart" {
-  var show = Digest.new(settings)
+  var show = new_show(plain_settings)
   texts = ["不到120斤可以穿吗", "超过120斤可以穿吗", "120斤可以穿吗", "不到 120斤可以穿吗"]
-  expect ask_all(edit show, texts) == [:started, :started, :started, :joined]
+  expect say_all(edit show, texts) == [:started, :started, :started, :joined]
   expect show.tick(0s) is some(Release { text: "不到120斤可以穿吗", count: 2, .. })
 }
 
 test "under and over a Chinese numeral stay apart" {
-  var show = Digest.new(settings)
   texts = ["不到三岁的宝宝可以用吗", "超过三岁的宝宝可以用吗"]
-  expect ask_all(edit show, texts) == [:started, :started]
+  expect outcomes_of(texts, plain_settings) == [:started, :started]
 }
 
 test "not over a number stays apart from over it" {
-  var show = Digest.new(settings)
   texts = ["超过120斤可以穿吗", "不超过120斤可以穿吗", "少于120斤可以穿吗", "多于120斤可以穿吗"]
-  expect ask_all(edit show, texts) == [:started, :started, :started, :started]
+  expect outcomes_of(texts, plain_settings) == [:started, :started, :started, :started]
 }
 
 test "a number keeps all of its signs" {
-  var show = Digest.new(settings)
   texts = [
     ">=120斤可以穿吗", "<=120斤可以穿吗", ">¥100包邮吗", "<¥100包邮吗", "是十块钱吗",
     "是几十块钱吗",
   ]
-  expect ask_all(edit show, texts) == [:started, :started, :started, :started, :started, :started]
+  expect outcomes_of(texts, plain_settings)
+    == [:started, :started, :started, :started, :started, :started]
 }
 
 test "a 一 that may end a number or start a word doesn't merge two heights" {
-  var show = Digest.new(settings)
   texts = ["一米七一穿什么码", "一米七一般穿什么码", "宝宝一米下单什么码", "宝宝一米一下单什么码"]
-  expect ask_all(edit show, texts) == [:started, :started, :started, :started]
+  expect outcomes_of(texts, plain_settings) == [:started, :started, :started, :started]
 }
 
 test "sizes in traditional characters stay apart" {
-  var show = Digest.new(Settings { ..settings, question_cues: ["嗎"] })
+  settings = Settings { ..plain_settings, question_cues: ["嗎"] }
   texts = ["美碼8還有貨嗎", "英碼8還有貨嗎", "胸圍90可以穿嗎", "腰圍90可以穿嗎"]
-  expect ask_all(edit show, texts) == [:started, :started, :started, :started]
+  expect outcomes_of(texts, settings) == [:started, :started, :started, :started]
 }
 
 test "addressing the host as 美女 names no size" {
-  var show = Digest.new(settings)
-  expect ask_all(edit show, ["什么时候发货", "美女什么时候发货"]) == [:started, :joined]
+  expect outcomes_of(["什么时候发货", "美女什么时候发货"], plain_settings) == [:started, :joined]
 }
 
 test "不到 with no number after it is ordinary wording" {
-  var show = Digest.new(settings)
-  expect ask_all(edit show, ["收不到货怎么办", "没收到货怎么办"]) == [:started, :joined]
+  expect outcomes_of(["收不到货怎么办", "没收到货怎么办"], plain_settings) == [:started, :joined]
 }
 
 // README.md gives this pair as the limit of the built-in lists.
 test "sizes that no list knows merge until the shop supplies them" {
   texts = ["孕妇款什么时候补货", "老人款什么时候补货"]
-  var unlisted = Digest.new(settings)
-  expect ask_all(edit unlisted, texts) == [:started, :joined]
-  var listed = Digest.new(Settings { ..settings, size_words: ["孕妇", "老人"] })
-  expect ask_all(edit listed, texts) == [:started, :started]
+  expect outcomes_of(texts, plain_settings) == [:started, :joined]
+  listed = Settings { ..plain_settings, size_words: ["孕妇", "老人"] }
+  expect outcomes_of(texts, listed) == [:started, :started]
 }
 
 // Returns every question that has one choice from each of these parts, in this order.
@@ -126,26 +104,14 @@ fn every_question() -> List<Part> {
   every_joining([openings, wearers, bounds, numbers, spellings("", ["可以穿吗"])])
 }
 
-// At a likeness of 1 the wordings all match, so only their sizes can keep these apart.
 test "questions are grouped, or are repeats, exactly when they mean the same size" {
   fillers: List<Text> = each(["主播"], ["男", "女", "童", "成人", "不到", "超过", "超過"])
-  is_one_viewer = each(false, true)
-  var show = Digest.new(Settings { ..settings, fillers, tuning: Tuning { min_likeness: 1 } })
-  var asked = Set<Text>()
-  for at, question in every_question() {
-    Part { text, meaning } = question
-    viewer = "viewer {if is_one_viewer { 0 } else { at }}"
-    again: Outcome = if is_one_viewer { :repeated } else { :joined }
-    expected: Outcome = if asked.has(meaning) { again } else { :started }
-    expect (text, show.add_comment(Comment { viewer, text })) == (text, expected)
-    asked.add(meaning)
-  }
+  expect_grouped_by_meaning(every_question(), Settings { ..plain_settings, fillers })
 }
 
 // Whether a second viewer's question joins the first's, at a likeness that any shared pair meets.
 fn is_merged(first: Str, second: Str) -> Bool {
-  var show = Digest.new(Settings { ..settings, tuning: Tuning { min_likeness: 1 } })
-  outcomes = ask_all(edit show, ["{first}可以吗", "{second}可以吗"])
+  outcomes = outcomes_of(["{first}可以吗", "{second}可以吗"], loosest(plain_settings))
   expect outcomes is [:started, :started | :joined]
   outcomes[1] == :joined
 }

@@ -1,7 +1,7 @@
 // Checks that a shop can list words that mean the same.
 
-import digest { Answer, Digest, Release, Reply, Settings, Tuning }
-import ./chat { four_sets, new_show, outcomes_of, replay_settings, say }
+import digest { Answer, Digest, Release, Reply, Settings }
+import ./chat { four_sets, loosest, new_show, outcomes_of, replay_settings, say, with_likeness }
 
 fn with_sets(synonyms: List<List<Text>>) -> Settings { Settings { ..replay_settings, synonyms } }
 
@@ -87,7 +87,7 @@ test "a cue or a cheer still counts if it's read as another word" {
 }
 
 test "copies that are only synonyms of each other aren't a doubled comment" {
-  exact = Settings { ..four_sets, tuning: Tuning { min_likeness: 100 } }
+  exact = with_likeness(100, four_sets)
   expect outcomes_of(["包邮吗", "包邮么包邮么", "包邮吗包邮么"], exact)
     == [:started, :joined, :started]
 }
@@ -116,7 +116,7 @@ test "no synonym makes two sizes, numbers or colors the same" {
   )
 
   sets = each(four_sets.synonyms, [[a, b]], [[b, a]], [["主播", a, b]])
-  var show = new_show(Settings { ..with_sets(sets), tuning: Tuning { min_likeness: 1 } })
+  var show = new_show(loosest(with_sets(sets)))
   (one, other) = ("{a}的什么时候发货", "{b}的什么时候发货")
   expect say(edit show, "ann", one) == :started and say(edit show, "ann", other) == :started
   expect show.give_answer(Answer { text: "明天", wordings: [one], product: none }).viewers
@@ -143,7 +143,7 @@ test "a size that's put in keeps questions apart" {
 
 test "doubling a question is a repeat, even if its punctuation is in a set" {
   sets: List<List<Text>> = each([["多少钱", "怎么卖?"]], [["吗", "?"]], [["呗", "卖!"]])
-  var show = new_show(Settings { ..with_sets(sets), tuning: Tuning { min_likeness: 100 } })
+  var show = new_show(with_likeness(100, with_sets(sets)))
   text = each("怎么卖？", "怎么卖?!", "怎么卖!", "?怎么卖?", "有39?", "有39??")
   expect say(edit show, "ann", text) == :started
   expect say(edit show, "ann", [text, text, text][..each(2, 3)].join(each("", " ", "，")))
