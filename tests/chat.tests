@@ -82,43 +82,3 @@ pub fn outcomes_of(texts: [Str], settings: Settings = replay_settings) -> List<O
   var show = new_show(settings)
   say_all(edit show, texts)
 }
-
-// A way to write part of a question, and what it says about the size.
-pub data Part { text: Text, meaning: Text }
-
-pub fn spellings(meaning: Str, texts: [Str]) -> List<Part> {
-  texts.map(text => Part { text, meaning })
-}
-
-// Each of these words is meant just as it's written.
-pub fn each_of(words: Str) -> List<Part> {
-  words.words().map(word => Part { text: word, meaning: word })
-}
-
-// Returns every text that has one choice from each of these lists, in this order.
-pub fn every_joining(lists: [List<Part>]) -> List<Part> {
-  var joined = spellings("", [""])
-  for parts in lists {
-    joined = joined.flat_map(start => parts.map(part => Part {
-      text: start.text + part.text,
-      meaning: "{start.meaning} {part.meaning}",
-    }))
-  }
-
-  joined
-}
-
-// Asks about each part, as many viewers and as one, and checks that parts are grouped exactly when
-// they have the same meaning.
-pub fn expect_grouped_by_meaning(parts: [Part], settings: Settings = four_sets) {
-  for again in [Outcome.joined, :repeated] {
-    var show = new_show(loosest(settings))
-    var asked = Set<Text>()
-    for at, part in parts {
-      viewer = "viewer {if again == :joined { at } else { 0 }}"
-      expected: Outcome = if asked.has(part.meaning) { again } else { :started }
-      expect (part.text, say(edit show, viewer, "{part.text}，可以吗")) == (part.text, expected)
-      asked.add(part.meaning)
-    }
-  }
-}

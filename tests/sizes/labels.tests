@@ -1,10 +1,9 @@
-// Checks the sizes that are labeled with 码, such as 大码 and 39码.
+// Checks the sizes that are labeled with 码 or letters, such as 大码 and XL, and fillers after
+// them.
 
 import digest { Release, Settings }
-import ./chat {
-  answer, each_of, every_joining, expect_grouped_by_meaning, expect_same_question, four_sets,
-  new_show, outcomes_of, say, spellings, Part,
-}
+import ./meanings { each_of, every_joining, expect_grouped_by_meaning, spellings, Part }
+import /tests/chat { answer, expect_same_question, four_sets, new_show, outcomes_of, say }
 
 test "size large isn't lost in a question about the coat" {
   var show = new_show(four_sets)

@@ -1,7 +1,7 @@
 // Checks that colors keep questions apart, in a show whose shop lists none.
 
 import digest { Release, Settings }
-import ./chat { loosest, new_show, outcomes_of, replay_settings, say }
+import /tests/chat { loosest, new_show, outcomes_of, replay_settings, say }
 
 test "the host hears about both red and black" {
   var show = new_show()

@@ -1,7 +1,7 @@
 // Checks that the second item is never taken for two items.
 
 import digest { Settings }
-import ./chat { loosest, outcomes_of }
+import /tests/chat { loosest, outcomes_of }
 
 test "the price of the second item isn't the price of two" {
   texts = ["第2件多少钱", "2件多少钱", "第二件多少钱", "二件多少钱", "主播第2件多少钱啊"]

@@ -1,9 +1,8 @@
-// Checks numbers that have units, and what may come between one of those and the next number.
+// Checks where a number ends: whether it goes on after its unit, as 1米4 does, and whether it takes
+// in the 一 of an everyday word.
 
-import ./chat {
-  answer, each_of, every_joining, expect_grouped_by_meaning, four_sets, new_show, outcomes_of, say,
-  spellings,
-}
+import ./meanings { each_of, every_joining, expect_grouped_by_meaning, is_merged, spellings }
+import /tests/chat { answer, four_sets, new_show, outcomes_of, plain_settings, say }
 
 test "a height and a size aren't taken for one longer height" {
   var show = new_show(four_sets)
@@ -58,77 +57,33 @@ test "two whole numbers are grouped whatever comes between them" {
   expect_grouped_by_meaning(every_joining([each_of(starts), between, each_of(ends)]))
 }
 
-test "an amount doesn't get the answer for one with another sign" {
-  var show = new_show(four_sets)
-  wordings: List<Text> = ["这个是5斤×2袋吗", "是20元/2件吗", "500ml*2瓶多少钱", "价格是100$吗"]
-  a = answer(edit show, wordings, "是的")
-  expect say(edit show, "ann", "是5斤×2袋吗") == a
-  for text in ["这个是5斤/2袋吗", "是20元×2件吗", "500ml/2瓶多少钱", "价格是100￥吗"] {
-    expect (text, say(edit show, "bo", text)) == (text, :started)
-  }
-}
-
-test "each sign between two numbers counts, whatever unit the first has" {
-  start = each(
-    "5",
-    "5斤",
-    "五公斤",
-    "120(公斤)",
-    "500ml",
-    "500 ml",
-    "39码",
-    "3双",
-    "2小时",
-    "50%",
-    "9$",
-    "5斤多",
-  )
-  var signs = spellings("none", ["，", "，还有", "。。。"])
-  for sign in "。·–—~〜/\u{2044}:*×-−+".chars {
-    signs += spellings("{sign}", ["{sign}", " {sign} "])
-  }
-
-  expect_grouped_by_meaning(every_joining([
-    spellings("", [start]),
-    signs,
-    each_of("2袋 两件 半斤 ¥20"),
-  ]))
-}
-
-test "each currency counts, before a number or after it" {
-  currencies = spellings("", [""])
-    + spellings("dollar", ["$", "＄", " $ "])
-    + spellings("yuan", ["¥", "￥"])
-    + each_of("€ £")
-  numbers = each_of("100 一百 9.9 100多 5k")
-  expect_grouped_by_meaning(every_joining([currencies, numbers, currencies]))
-}
-
-test "a sign is punctuation unless it has a number on each side" {
-  (before, after) = each(
-    ("身高160体重", "120"),
-    ("长200宽", "230"),
-    ("39码的问一下", "2件"),
-    ("XL", "2件"),
-    ("5斤", "包邮"),
-    ("5斤", "一般"),
-    ("2件", "第二件"),
-  )
-
-  texts = ["，", "：", "~", "。", "/"].map(sign => "{before}{sign}{after}")
-  expect_grouped_by_meaning(spellings("", texts.map(text => text[..])))
-}
-
-test "a range isn't taken for a number and a negative one" {
-  start = each("10", "10度", "10码", "10cm")
-  between = spellings("range", ["-", " - "]) + spellings("negative", ["，-", "还是-"])
-  expect_grouped_by_meaning(every_joining([each_of(start), between, each_of("5 5度")]))
-}
-
 test "a word that only starts like a unit doesn't cut the number before it in two" {
   (word, parting) = each(("双人床", "的"), ("雙層", "的"), ("包退", "，"), ("包邮", "，"))
   expect_grouped_by_meaning(
     spellings("one number", ["1米8{word}", "1米8{parting}{word}"])
       + spellings("two numbers", ["1米，8{word}"])
   )
+}
+
+test "a 一 that may end a number or start a word doesn't merge two heights" {
+  texts = ["一米七一穿什么码", "一米七一般穿什么码", "宝宝一米下单什么码", "宝宝一米一下单什么码"]
+  expect outcomes_of(texts, plain_settings) == [:started, :started, :started, :started]
+}
+
+// Chinese has no spaces, so a number can run into the word after it. Here the same characters can
+// be a number and then 一般, or a number that ends in 一 and then another word.
+test "different numbers are never merged, whatever word follows them" {
+  start = each("二十", "一米七", "一米", "1米", "九块", "二尺", "三点", "第")
+  words = ["", "的", "下单", "一下", "一样", "一起", "一直", "一般", "一定", "一共", "一些"]
+  for word in words {
+    for other in words {
+      (with_one, without) = ("{start}一{word}", "{start}{other}")
+      expect (with_one, without, is_merged(with_one, without)) == (with_one, without, false)
+    }
+  }
+}
+
+test "a number that ends in 一 is the same before 下单" {
+  number = each("双十一", "一米一", "第一")
+  expect is_merged(number, "{number}下单")
 }
