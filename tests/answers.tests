@@ -1,7 +1,7 @@
 // Checks that the host can answer a question once, for everyone who asks it.
 
 import digest { Answer, Comment, Digest, Outcome, Release, Reply, Settings }
-import ./chat { answer, loosest, new_show, replay_settings, say, with_likeness }
+import ./chat { answer, four_sets, loosest, new_show, replay_settings, say, with_likeness }
 
 test "each viewer who asks gets the answer once, and the host isn't shown them" {
   var show = new_show()
@@ -173,6 +173,17 @@ test "a group whose first comment doesn't match stays as it is, though a viewer 
   a = answer(edit show, ["包邮吗"], "包邮")
   expect say(edit show, "bo", "包邮吗") == a
   expect show.tick(1s) is some(Release { text: "新疆包邮吗", count: 2, .. })
+}
+
+test "a closed group's viewer gets the answer that closed it, and then an older, more alike one" {
+  var show = new_show(four_sets)
+  expect say(edit show, "ann", "新疆包邮吗") == :started
+  expect say(edit show, "bo", "包邮吗") == :joined
+  first = answer(edit show, ["包邮吗"], "包邮")
+  expect show.give_answer(for_coat(["新疆包邮吗", "能包邮吗"])).viewers == ["ann", "bo"]
+  expect say(edit show, "bo", "包邮吗") == first
+  expect say(edit show, "bo", "包邮吗") == :repeated
+  expect show.tick(1s) is none
 }
 
 test "only an answer for the whole show closes the groups of other products" {

@@ -162,3 +162,20 @@ test "copies count once whatever numbers they start and end with" {
     }
   }
 }
+
+test "a number only runs into the next copy after a unit that it often goes on after" {
+  var show = new_show(four_sets)
+  expect say(edit show, "bo", "6可以吗3岁") == :started
+  expect say(edit show, "bo", "6可以吗3岁6可以吗3岁") == :repeated
+  expect say(edit show, "bo", "6可以吗1米") == :started
+  expect say(edit show, "bo", "6可以吗1米6可以吗1米") == :started
+  expect say(edit show, "bo", "6可以吗1米 6可以吗1米") == :repeated
+}
+
+test "comments with an empty viewer id are all from one viewer" {
+  var show = new_show(four_sets)
+  expect say(edit show, "", "包邮吗") == :started
+  expect say(edit show, "", "包邮么") == :repeated
+  expect say(edit show, "ann", "包邮吗") == :joined
+  expect show.tick(1s) is some(Release { text: "包邮吗", viewer: "", count: 2, .. })
+}

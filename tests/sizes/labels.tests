@@ -3,7 +3,9 @@
 
 import digest { Release, Settings }
 import ./meanings { each_of, every_joining, expect_grouped_by_meaning, spellings, Part }
-import /tests/chat { answer, expect_same_question, four_sets, new_show, outcomes_of, say }
+import /tests/chat {
+  answer, expect_same_question, four_sets, new_show, outcomes_of, replay_settings, say,
+}
 
 test "size large isn't lost in a question about the coat" {
   var show = new_show(four_sets)
@@ -99,4 +101,16 @@ test "a side, a range or a color is the same after 码 as after the bare number"
     size,
     each_of("以上 以下 到41 到货 几天 包退 米色 日码 + /40"),
   ]))
+}
+
+test "a filler's synonym isn't passed over after 码" {
+  settings = Settings { ..replay_settings, synonyms: [["的", "滴"]] }
+  expect outcomes_of(["39码还有货吗", "39码滴还有货吗"], settings) == [:started, :joined]
+  expect outcomes_of(["39码到货了吗", "39码滴到货了吗"], settings) == [:started, :started]
+}
+
+// README.md gives these as limits.
+test "码 counts before what could be a unit, and a filler counts before a numeral" {
+  texts = each(["39码周末到吗", "39周末到吗"], ["XL的两件多少钱", "XL两件多少钱"])
+  expect outcomes_of(texts, four_sets) == [:started, :started]
 }

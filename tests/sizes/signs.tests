@@ -158,3 +158,10 @@ test "copies count once, whatever number they start with and whatever ellipsis t
     }
   }
 }
+
+// README.md gives these as limits.
+test "a full stop counts between a unit and a number, and no sign counts after another word" {
+  expect outcomes_of(["100斤。160穿什么码", "100斤，160穿什么码"], four_sets)
+    == [:started, :started]
+  expect outcomes_of(["5斤装×2袋多少钱", "5斤装/2袋多少钱"], four_sets) == [:started, :joined]
+}

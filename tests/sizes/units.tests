@@ -87,3 +87,16 @@ test "a number that ends in 一 is the same before 下单" {
   number = each("双十一", "一米一", "第一")
   expect is_merged(number, "{number}下单")
 }
+
+test "the 一 of an everyday word only counts after a unit that a number often goes on after" {
+  expect outcomes_of(["宝宝一岁穿什么码", "宝宝一岁一般穿什么码"], four_sets) == [:started, :joined]
+  expect outcomes_of(["宝宝一米穿什么码", "宝宝一米一般穿什么码"], four_sets)
+    == [:started, :started]
+}
+
+// README.md gives these as limits.
+test "two numbers with nothing between them can be read as one" {
+  expect outcomes_of(["孩子身高1米4码能穿吗", "孩子身高1米4能穿吗"], four_sets)
+    == [:started, :joined]
+  expect outcomes_of(["宝宝3岁 95cm穿多大", "宝宝3岁95cm穿多大"], four_sets) == [:started, :started]
+}

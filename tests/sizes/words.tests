@@ -2,7 +2,7 @@
 
 import digest { Release, Settings }
 import ./meanings { every_joining, expect_grouped_by_meaning, spellings, Part }
-import /tests/chat { loosest, new_show, outcomes_of, plain_settings, say, say_all }
+import /tests/chat { four_sets, loosest, new_show, outcomes_of, plain_settings, say, say_all }
 
 test "the host hears about both men's and women's sizes" {
   var show = new_show(plain_settings)
@@ -70,4 +70,15 @@ fn every_question() -> List<Part> {
 test "questions are grouped, or are repeats, exactly when they mean the same size" {
   fillers: List<Text> = each(["主播"], ["男", "女", "童", "成人", "不到", "超过", "超過"])
   expect_grouped_by_meaning(every_question(), Settings { ..plain_settings, fillers })
+}
+
+test "sizes and numbers are compared as they're written, and in that order" {
+  texts = each(["120斤可以穿吗", "一百二十斤可以穿吗"], ["男码42有货吗", "42男码有货吗"])
+  expect outcomes_of(texts, four_sets) == [:started, :started]
+}
+
+// README.md gives this as a limit.
+test "女 doesn't count after 美, even where it's a size" {
+  expect outcomes_of(["欧美女装什么时候发货", "欧美装什么时候发货"], four_sets)
+    == [:started, :joined]
 }
