@@ -3,7 +3,7 @@
 import ./cues { Cues }
 import ./folding { as_read, fold }
 import ./measures { has_everyday_one, is_inside_number, measures_in }
-import ./numbers { is_copies_of, is_in_number, numbers_in, numbers_join }
+import ./number_proofs { is_copies_of, is_in_number, numbers_in, numbers_join, Numerals }
 import ./phrases { Phrases }
 
 // If folded text is just two or more copies of a question, with or without gaps after them, returns
@@ -12,7 +12,7 @@ pub fn single_copy(text: [Char], cues: Cues) -> [Char] {
   claim result == text or (text.starts_with(result) and cues.kind_of(result) == :question)
 
   // It has all of the text's numbers, and no others.
-  claim has_numbers_of(text, result, false) and has_numbers_of(text, result, true)
+  claim has_numbers_of(text, result, :without_one) and has_numbers_of(text, result, :with_one)
 
   // Each copy has an equal share of what isn't a gap, so even a huge text has few sizes to try.
   total = text.count(c => not is_gap(c))
@@ -29,8 +29,8 @@ pub fn single_copy(text: [Char], cues: Cues) -> [Char] {
 
     // Its cue may be in the gap, as in 有39?有39?.
     with_ending = text[..piece.size + ending]
-    proof gap_adds_nothing(text, piece.size, with_ending.size, false)
-    proof gap_adds_nothing(text, piece.size, with_ending.size, true)
+    proof gap_adds_nothing(text, piece.size, with_ending.size, :without_one)
+    proof gap_adds_nothing(text, piece.size, with_ending.size, :with_one)
     if cues.kind_of(with_ending) == :question { return with_ending }
   }
 
@@ -55,16 +55,17 @@ pub proof fn numbers_stay_apart(
 ) {
   spec one_a = single_copy(fold(a), cues)
   spec one_b = single_copy(fold(b), cues)
-  spec with_one = not has_everyday_one(one_a) and not has_everyday_one(one_b)
+  spec has_one = has_everyday_one(one_a) or has_everyday_one(one_b)
+  spec numerals = if has_one { Numerals.without_one } else { Numerals.with_one }
   claim if measures_in(one_a, shop_size_words, fillers)
       == measures_in(one_b, shop_size_words, fillers) {
-    has_numbers_of(as_read(a), one_a, with_one) and has_numbers_of(as_read(b), one_a, with_one)
+    has_numbers_of(as_read(a), one_a, numerals) and has_numbers_of(as_read(b), one_a, numerals)
   }
 }
 
 // Whether a text's numbers are just those of a piece, once or several times over.
-spec fn has_numbers_of(text: [Char], piece: [Char], with_one: Bool) -> Bool {
-  is_copies_of(numbers_in(text, with_one), numbers_in(piece, with_one))
+spec fn has_numbers_of(text: [Char], piece: [Char], numerals: Numerals) -> Bool {
+  is_copies_of(numbers_in(text, numerals), numbers_in(piece, numerals))
 }
 
 // If the text is just copies of its first `size` characters, returns how much of the gap after the
@@ -76,7 +77,8 @@ fn ending_of_copies(text: [Char], size: Int) -> Size? {
   }
 
   claim if result is not none {
-    has_numbers_of(text, text[..size], false) and has_numbers_of(text, text[..size], true)
+    has_numbers_of(text, text[..size], :without_one)
+      and has_numbers_of(text, text[..size], :with_one)
   }
 
   opening = gap_size(text)  // Every copy has this, as in ?有39吗?有39吗.
@@ -84,16 +86,16 @@ fn ending_of_copies(text: [Char], size: Int) -> Size? {
   while start < text.size {
     // All before `start` is copies and gaps, so it has the piece's numbers, with or without 一.
     invariant start == 0
-      or (has_numbers_of(text[..start], text[..size], false)
-        and has_numbers_of(text[..start], text[..size], true))
+      or (has_numbers_of(text[..start], text[..size], :without_one)
+        and has_numbers_of(text[..start], text[..size], :with_one))
 
     if not text[start..].starts_with(text[..size]) or is_inside_number(text, start) { return none }
     end = start + size
     gap_end = end + gap_size(text[end..])
     next = if gap_end == text.size { gap_end } else { gap_end - opening }
     if next < end { return none }
-    proof next_copy(text, size, start, next, false)  // Without 一.
-    proof next_copy(text, size, start, next, true)   // With it.
+    proof next_copy(text, size, start, next, :without_one)
+    proof next_copy(text, size, start, next, :with_one)
     ending = text[size..size + ending].common_prefix(text[end..next]).size
     start = next
   }
@@ -102,26 +104,26 @@ fn ending_of_copies(text: [Char], size: Int) -> Size? {
 }
 
 // One more copy at `start`, and a gap up to `next`, add the piece's numbers once more.
-proof fn next_copy(text: [Char], size: Int, start: Int, next: Int, with_one: Bool) {
+proof fn next_copy(text: [Char], size: Int, start: Int, next: Int, numerals: Numerals) {
   require 0 <= start and 0 < size and start + size <= next <= text.size
   require text[start..start + size] == text[..size]
   require every at in start + size..next { is_gap(text[at]) }
-  require start == 0 or has_numbers_of(text[..start], text[..size], with_one)
+  require start == 0 or has_numbers_of(text[..start], text[..size], numerals)
   require start == 0
-    or not (is_in_number(text[start - 1], with_one) and is_in_number(text[start], with_one))
-  claim has_numbers_of(text[..next], text[..size], with_one)
+    or not (is_in_number(text[start - 1], numerals) and is_in_number(text[start], numerals))
+  claim has_numbers_of(text[..next], text[..size], numerals)
 
-  gap_adds_nothing(text, start + size, next, with_one)
-  numbers_join(text[..start], text[..size], with_one)
+  gap_adds_nothing(text, start + size, next, numerals)
+  numbers_join(text[..start], text[..size], numerals)
 }
 
-proof fn gap_adds_nothing(text: [Char], start: Int, end: Int, with_one: Bool) {
+proof fn gap_adds_nothing(text: [Char], start: Int, end: Int, numerals: Numerals) {
   require 0 <= start <= end <= text.size, every at in start..end { is_gap(text[at]) }
-  claim numbers_in(text[..end], with_one) == numbers_in(text[..start], with_one)
+  claim numbers_in(text[..end], numerals) == numbers_in(text[..start], numerals)
 
   if start < end {
-    prove not is_in_number(text[end - 1], with_one)
-    gap_adds_nothing(text, start, end - 1, with_one)
+    prove not is_in_number(text[end - 1], numerals)
+    gap_adds_nothing(text, start, end - 1, numerals)
   }
 }
 

@@ -2,7 +2,7 @@
 // only ever compared, and never shown.
 
 import unicode
-import ./numbers { keeps_numbers, next_char, numbers_in }
+import ./number_proofs { keeps_numbers, next_char, numbers_in }
 import ./units { may_go_on }
 
 const han_numerals = Set.of(
@@ -14,17 +14,17 @@ const han_numerals = Set.of(
 // nor "1米 4" as 1米4.
 pub fn fold(text: Str) -> List<Char> {
   // Dropping the spaces neither loses a number nor joins two.
-  claim numbers_in(result, false) == numbers_in(as_read(text), false)
-  claim numbers_in(result, true) == numbers_in(as_read(text), true)
+  claim numbers_in(result, :without_one) == numbers_in(as_read(text), :without_one)
+  claim numbers_in(result, :with_one) == numbers_in(as_read(text), :with_one)
 
   plain = plain_chars(text)
   var folded = List<Char>(), is_after_space = false
   for at, c in plain {
-    invariant keeps_numbers(folded, plain[..at], not is_after_space, false)
-    invariant keeps_numbers(folded, plain[..at], not is_after_space, true)
+    invariant keeps_numbers(folded, plain[..at], not is_after_space, :without_one)
+    invariant keeps_numbers(folded, plain[..at], not is_after_space, :with_one)
 
-    proof next_char(folded, plain, at, not is_after_space, false)
-    proof next_char(folded, plain, at, not is_after_space, true)
+    proof next_char(folded, plain, at, not is_after_space, :without_one)
+    proof next_char(folded, plain, at, not is_after_space, :with_one)
     proof space_is_no_number(c)
     if c.is_space() {
       is_after_space = true

@@ -7,7 +7,9 @@
 // Each list has its words in both simplified and traditional characters.
 
 import ./folding { is_alphabetic, is_numeral, is_wording, run_together }
-import ./numbers { is_in_number, keeps_numbers, next_char, next_char_marked, numbers_in, one_more }
+import ./number_proofs {
+  is_in_number, keeps_numbers, next_char, next_char_marked, numbers_after_adding, numbers_in,
+}
 import ./phrases { Phrases }
 import ./units { ends_in_amount, inner_unit_chars, is_inner_unit, may_go_on, unit_chars }
 
@@ -76,8 +78,10 @@ pub fn measures_in(text: [Char], shop_size_words: Phrases, fillers: Phrases) -> 
 
   // Nor is any other numeral or letter, and none are run together or parted. That leaves out 一
   // only in a text where it starts an everyday word.
-  claim numbers_in(result, false) == numbers_in(text, false)
-  claim if not has_everyday_one(text) { numbers_in(result, true) == numbers_in(text, true) }
+  claim numbers_in(result, :without_one) == numbers_in(text, :without_one)
+  claim if not has_everyday_one(text) {
+    numbers_in(result, :with_one) == numbers_in(text, :with_one)
+  }
 
   var measures = List<Char>(), size_word_end = 0, measure_end = 0, may_be_unit = false
   var qualifier_end = 0, was_in_size_word = false
@@ -88,11 +92,12 @@ pub fn measures_in(text: [Char], shop_size_words: Phrases, fillers: Phrases) -> 
   for at, c in text {
     invariant measures.filter(Char.is_digit) == text[..at].filter(Char.is_digit)
     invariant measure_end <= at
-    invariant keeps_numbers(measures, text[..at], at == measure_end, false)
-    invariant has_everyday_one(text) or keeps_numbers(measures, text[..at], at == measure_end, true)
+    invariant keeps_numbers(measures, text[..at], at == measure_end, :without_one)
+    invariant has_everyday_one(text)
+      or keeps_numbers(measures, text[..at], at == measure_end, :with_one)
 
-    proof next_char(measures, text, at, at == measure_end, false)
-    proof next_char(measures, text, at, at == measure_end, true)
+    proof next_char(measures, text, at, at == measure_end, :without_one)
+    proof next_char(measures, text, at, at == measure_end, :with_one)
     rest = text[at..]
     is_in_size_word = at < size_word_end  // One that began earlier, as 加大 does for 大.
     size_word = max(size_words.longest_prefix(rest), shop_size_words.longest_prefix(rest))
@@ -118,9 +123,10 @@ pub fn measures_in(text: [Char], shop_size_words: Phrases, fillers: Phrases) -> 
       may_be_unit = true
       is_labeled = is_alphabetic(c) or c is '码' | '碼'
     } else if at < qualifier_end {
-      prove not is_in_number('过', true) and not is_in_number(c, not has_everyday_one(text))
+      prove not is_in_number('过', :with_one)
+        and not is_in_number(c, if has_everyday_one(text) { :without_one } else { :with_one })
       kept = if c == '過' and measures.last() == '超' { '过' } else { c }  // 超過 is 超过.
-      proof one_more(measures, kept)
+      proof numbers_after_adding(measures, kept)
       measures.push(kept)
       may_be_unit = false  // A qualifier has no unit, so 男款 is the same size as 男码.
       is_labeled = false
@@ -131,8 +137,8 @@ pub fn measures_in(text: [Char], shop_size_words: Phrases, fillers: Phrases) -> 
 
       // One character could be part of any word, so it takes this to tell 大码 from 大衣.
       if not was_in_size_word and ends_in_size_char(text[..at]) {
-        prove not is_in_number('码', true)
-        proof one_more(measures, '码')
+        prove not is_in_number('码', :with_one)
+        proof numbers_after_adding(measures, '码')
         measures.push('码')
       }
     } else if is_wording(c) {

@@ -1,7 +1,7 @@
 // Knows the units that follow a number, and which of them the number can go on after.
 
 import ./folding { is_alphabetic, is_numeral, is_wording, run_together }
-import ./numbers { is_in_number }
+import ./number_proofs { is_in_number }
 
 // These count after a number, a size or each other, as in 120公斤 and 大杯. 码 isn't one,
 // since it only means "size", and 39码 is the same as 39.
@@ -25,7 +25,7 @@ pub fn is_inner_unit(c: Char) -> Bool { inner_unit_chars.has(c) or other_inner_u
 // could be after any unit but a symbol, as in 两瓶半 and 37码半.
 pub fn may_go_on(text: [Char], next: Char) -> Bool {
   claim if result {
-    text.size > 0 and not is_in_number(text[text.size - 1], true)
+    text.size > 0 and not is_in_number(text[text.size - 1], :with_one)
   }
 
   unit = text.last() else return false
