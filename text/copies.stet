@@ -1,8 +1,9 @@
 // Finds the one question in a comment that's typed several times over, such as 有39吗有39吗.
 
 import ./cues { Cues }
+import ./everyday { has_everyday_one }
 import ./folding { as_read, fold }
-import ./measures { has_everyday_one, is_inside_number, measures_in }
+import ./measures { is_inside_number, measures_in }
 import ./number_proofs { is_copies_of, is_in_number, numbers_in, numbers_join, Numerals }
 import ./phrases { Phrases }
 

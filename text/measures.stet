@@ -6,17 +6,20 @@
 //
 // Each list has its words in both simplified and traditional characters.
 
+import ./everyday { has_everyday_one, starts_with_everyday_word }
 import ./folding { is_alphabetic, is_numeral, is_wording, run_together }
 import ./number_proofs {
   is_in_number, keeps_numbers, next_char, next_char_marked, numbers_after_adding, numbers_in,
 }
 import ./phrases { Phrases }
-import ./units { ends_in_amount, inner_unit_chars, is_inner_unit, may_go_on, unit_chars }
+import ./units {
+  ends_in_amount, is_likely_rest_of_number, is_rest_of_number, is_size_label, is_unit, makes_amount,
+}
 
 // These tell sizes apart wherever they stand, as in 大码, 均码 and 加长.
 const size_chars = Set.of("大中小均长長短宽寬窄高厚薄深双雙".char_list())
 
-const size_words = known(
+const size_words = Phrases.listed(
   "加大 加加 加肥 特大 特特 特小 特长 超大 超超 超小 超长 加长 最大 最小 迷你 标准 单人 "
     + "欧码 美码 英码 日码 国码 体重 胸围 腰围 臀围 头围 肩宽 衣长 袖长 裤长 裙长 脚长 直径 容量 "
     + "特長 超長 加長 標準 單人 歐碼 美碼 英碼 日碼 國碼 體重 胸圍 腰圍 臀圍 頭圍 肩寬 衣長 袖長 "
@@ -24,35 +27,20 @@ const size_words = known(
 )
 
 // These say who a size is for. They count wherever they stand, apart from the 女 of 美女.
-const wearer_words = known("男 女 童 成人")
+const wearer_words = Phrases.listed("男 女 童 成人")
 
 // These say which side of a number is meant. They only count straight before one, as in 不到120斤.
-const bound_words = known(
+const bound_words = Phrases.listed(
   "不到 不足 不满 未满 超过 大于 小于 高于 低于 多于 少于 "
     + "不滿 未滿 超過 大於 小於 高於 低於 多於 少於"
 )
 
 // These count straight before a bound word, since they turn it around, as in 不超过120斤. Those
 // such as 有没有 are listed whole, so that they aren't taken for the denial that they end with.
-const denial_words = known(
+const denial_words = Phrases.listed(
   "不 没 没有 未 别 不能 不要 不会 不可 不可以 不得 有没有 能不能 会不会 可不可以 "
     + "沒 沒有 別 不會 有沒有 會不會"
 )
-
-// A number with one of these is a whole one, and never the rest of another, as in 100斤1米6.
-const whole_units = known(
-  "米 斤 公斤 千克 kg 岁 元 块 个 件 只 支 条 双 对 套 包 袋 盒 箱 瓶 罐 桶 杯 份 片 粒 颗 张 卷 "
-    + "歲 塊 個 隻 條 雙 對 顆 張 捲"
-)
-
-// These only start like one of those, so the number before them can go on, as in 1米8双人床.
-const false_whole_units = known("个月 双人 双层 双面 包退 包换 個月 雙人 雙層 雙面 包換")
-
-// These start like units, but mean the same after 39 as after 39码.
-const loose_units = known("多 来 几 以 之 上 下 内 到 至 + 包退 包换 來 幾 內 包換")
-
-// After a unit such as 件, these are words of their own, as in 第二件半价.
-const half_words = known("半价 半袖 半身 半个 半天 半年 半價 半個")
 
 // This is put where a number goes on after its unit, so that 1米4 isn't the same as 1米，4. Folded
 // text never has it.
@@ -63,13 +51,6 @@ const sign_chars = Set.of(".-−+<>≤≥≦≧$¥€£负負几幾第".char_lis
 
 // These count between two numbers, as in 1/2 and 5斤×2, and are punctuation anywhere else.
 const joiner_chars = Set.of("。·–—~〜/\u{2044}:*×".char_list())
-
-// The first character of each of these looks like a number, a size or a unit, but isn't one. 一
-// is the only numeral that they can hide.
-const everyday_words = known(
-  "一下 一样 一起 一直 一般 一定 一共 一些 大家 大概 大约 小姐 小黄车 多少 多久 包邮 下单 "
-    + "一樣 大約 小黃車 包郵 下單"
-)
 
 // Returns the numbers, units, sizes and qualifiers in folded text, in the order they were written.
 pub fn measures_in(text: [Char], shop_size_words: Phrases, fillers: Phrases) -> List<Char> {
@@ -121,7 +102,7 @@ pub fn measures_in(text: [Char], shop_size_words: Phrases, fillers: Phrases) -> 
       measures.push(c)
       measure_end = at + 1
       may_be_unit = true
-      is_labeled = is_alphabetic(c) or c is '码' | '碼'
+      is_labeled = is_alphabetic(c) or is_size_label(c)
     } else if at < qualifier_end {
       prove not is_in_number('过', :with_one)
         and not is_in_number(c, if has_everyday_one(text) { :without_one } else { :with_one })
@@ -132,7 +113,7 @@ pub fn measures_in(text: [Char], shop_size_words: Phrases, fillers: Phrases) -> 
       is_labeled = false
     } else if is_labeled and at < filler_end {
       may_be_unit = at + 1 == filler_end  // The 个 of 这个 is no unit.
-    } else if c is '码' | '碼' {
+    } else if is_size_label(c) {
       is_labeled = may_be_unit
 
       // One character could be part of any word, so it takes this to tell 大码 from 大衣.
@@ -154,15 +135,6 @@ pub fn measures_in(text: [Char], shop_size_words: Phrases, fillers: Phrases) -> 
 
 pub fn without_links(measures: [Char]) -> List<Char> { measures.filter(c => c != link) }
 
-// Whether the text has a word such as 一下 that isn't the end of a number, as it is in 十一下单.
-pub spec fn has_everyday_one(text: [Char]) -> Bool {
-  any at, c in text {
-    c == '一'
-      and everyday_words.longest_prefix(text[at..]) > 0
-      and not (at > 0 and is_numeral(text[at - 1]))
-  }
-}
-
 fn is_measure_at(text: [Char], at: Int, may_be_unit: Bool) -> Bool {
   require 0 <= at < text.size
 
@@ -171,12 +143,12 @@ fn is_measure_at(text: [Char], at: Int, may_be_unit: Bool) -> Bool {
     return true
   }
 
-  if everyday_words.longest_prefix(text[at..]) > 0 { return false }
+  if starts_with_everyday_word(text[at..]) { return false }
   if is_numeral(c) or size_chars.has(c) or (at > 0 and is_one_in_doubt(text, at - 1)) {
     return true
   }
 
-  if may_be_unit and unit_chars.has(c) { return true }
+  if may_be_unit and is_unit(c) { return true }
   if is_sign_at(text, at) { return is_number_at(text, at) }
   joiner_chars.has(c) and is_between_numerals(text, at)
 }
@@ -192,7 +164,7 @@ fn may_be_in_number(text: [Char], at: Int) -> Bool {
   require 0 <= at < text.size
 
   (at > 0 and (is_numeral(text[at - 1]) or text[at - 1] == '第'))
-    or (at > 1 and is_numeral(text[at - 2]) and inner_unit_chars.has(text[at - 1]))
+    or is_likely_rest_of_number(text, at)
 }
 
 // Whether this is a 一 that could either end a number or start an everyday word. The whole word is
@@ -200,7 +172,7 @@ fn may_be_in_number(text: [Char], at: Int) -> Bool {
 fn is_one_in_doubt(text: [Char], at: Int) -> Bool {
   require 0 <= at < text.size
 
-  text[at] == '一' and may_be_in_number(text, at) and everyday_words.longest_prefix(text[at..]) > 0
+  text[at] == '一' and may_be_in_number(text, at) and starts_with_everyday_word(text[at..])
 }
 
 // Returns the size of the qualifier that starts here, or else 0. That's a color, a wearer word, a
@@ -231,7 +203,7 @@ fn is_number_at(text: [Char], start: Int) -> Bool {
   for at in start..text.size {
     if not is_sign_at(text, at) {
       return is_numeral(text[at])
-        and (everyday_words.longest_prefix(text[at..]) == 0 or may_be_in_number(text, at))
+        and (not starts_with_everyday_word(text[at..]) or may_be_in_number(text, at))
     }
 
     if text[start..at].has(text[at]) { return false }
@@ -264,33 +236,11 @@ pub fn is_inside_number(text: [Char], at: Int) -> Bool {
 fn is_link_at(text: [Char], at: Int) -> Bool {
   require 0 <= at < text.size
 
-  if not is_between_numerals(text, at) { return false }
-  c = text[at]
-  if inner_unit_chars.has(c) { return not is_new_number(c, text[at + 1..]) }
-  c is '.' | '-' | '−' | '+' or joiner_chars.has(c)
-}
-
-// Whether a number goes on here after its unit, as in 1米4 and 1岁半.
-fn is_rest_of_number(text: [Char], at: Int) -> Bool {
-  require 0 <= at < text.size
-
-  at > 0 and may_go_on(text[..at], text[at]) and not is_new_number(text[at - 1], text[at..])
-}
-
-// Whether the text starts with a number of its own, though it comes straight after another's unit.
-// It does in 100斤160, 100斤1米6 and 100斤29码, but not in 1米65, 2块5毛 or 1点5米.
-fn is_new_number(unit_before: Char, text: [Char]) -> Bool {
-  if not is_inner_unit(unit_before) { return half_words.longest_prefix(text) > 0 }
-  digits = text.first_items(3).count(Char.is_digit)
-  if digits == 3 { return true }
-  if unit_before is '点' | '點' { return false }
-
-  end = text.find_where(c => not is_numeral(c) and c != '.') else return false
-  rest = text[end..]
-  if rest is ['码' | '碼', ..] { return digits == 2 }
-  whole_units.longest_prefix(rest) > 0
-    and everyday_words.longest_prefix(rest) == 0
-    and false_whole_units.longest_prefix(rest) == 0
+  is_between_numerals(text, at)
+    and (text[at] is '.' | '+'
+      or is_dash(text[at])
+      or joiner_chars.has(text[at])
+      or is_likely_rest_of_number(text, at + 1))
 }
 
 fn is_between_numerals(text: [Char], at: Int) -> Bool {
@@ -312,18 +262,10 @@ fn is_between_amounts(measures: [Char], text: [Char], at: Int) -> Bool {
   }
 
   before = text[..at].last() else return false
-  (is_wording(before) or unit_chars.has(before) or before == ')')
+  (is_wording(before) or is_unit(before) or before == ')')
     and is_number_at(text, start)
     and text.get(at + 1) != '第'
     and ends_in_amount(measures)
-}
-
-// Whether the text starts with a unit that would make an amount of the last number, if the 码
-// between them were left out. So 6码的月底 isn't read as 6月底.
-fn makes_amount(measures: [Char], text: [Char]) -> Bool {
-  last = measures.last() else return false
-  first = text.first() else return false
-  is_numeral(last) and unit_chars.has(first) and loose_units.longest_prefix(text) == 0
 }
 
 fn is_dash(c: Char) -> Bool { c is '-' | '−' }
@@ -338,8 +280,4 @@ fn needs_gap(measures: [Char], text: [Char], at: Int, joins_amounts: Bool) -> Bo
 
   // 5度，-3度 is no range.
   is_numeral(last) or (is_dash(text[at]) and ends_in_amount(measures))
-}
-
-fn known(words: Str) -> Phrases {
-  Phrases.of(words.words().map(word => "{word}")) else panic("a word isn't blank")
 }

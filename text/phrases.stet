@@ -24,6 +24,11 @@ pub fn Phrases.of(texts: [Text]) -> Phrases? {
   Phrases { by_first_char }
 }
 
+// Returns one of the library's own lists, whose words are written with spaces between them.
+pub fn Phrases.listed(words: Str) -> Phrases {
+  Phrases.of(words.words().map(word => "{word}")) else panic("a word isn't blank")
+}
+
 pub spec fn Phrases.has(self, phrase: [Char]) -> Bool {
   first = phrase.first() else return false
   @by_first_char.get(first) is some(phrases) and any listed in phrases { listed == phrase }
