@@ -19,7 +19,7 @@ import ./show/wordings { AnswerId, Wording }
 import ./text/copies { single_copy }
 import ./text/cues { Cues }
 import ./text/folding
-import ./text/measures { measures_in, without_links }
+import ./text/measures { measures_in, without_goes_on_marks }
 import ./text/pairs { Pairs }
 import ./text/phrases { Phrases }
 import ./text/reading { Measures, Reading }
@@ -261,7 +261,7 @@ fn measures_of(
 ) -> Measures {
   // So questions whose viewers typed different sizes never merge, whatever the synonyms are.
   claim result.typed == measures_in(single_copy(folding.fold(text), cues), size_words, fillers)
-  claim if synonyms.is_empty() { result.reworded == without_links(result.typed) }
+  claim if synonyms.is_empty() { result.reworded == without_goes_on_marks(result.typed) }
 
   Reading.of(folding.fold(text), cues, synonyms).measures(size_words, fillers)
 }

@@ -3,8 +3,9 @@
 import ./cues { Cues }
 import ./everyday { has_everyday_one }
 import ./folding { as_read, fold }
-import ./measures { is_inside_number, measures_in }
+import ./measures { measures_in }
 import ./number_proofs { is_copies_of, is_in_number, numbers_in, numbers_join, Numerals }
+import ./numbers { is_inside_number }
 import ./phrases { Phrases }
 
 // If folded text is just two or more copies of a question, with or without gaps after them, returns

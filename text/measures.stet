@@ -11,10 +11,11 @@ import ./folding { is_alphabetic, is_numeral, is_wording, run_together }
 import ./number_proofs {
   is_in_number, keeps_numbers, next_char, next_char_marked, numbers_after_adding, numbers_in,
 }
-import ./phrases { Phrases }
-import ./units {
-  ends_in_amount, is_likely_rest_of_number, is_rest_of_number, is_size_label, is_unit, makes_amount,
+import ./numbers {
+  follows_amount, is_dash, is_joiner_at, is_number_at, is_numeral_at, is_one_in_doubt, is_sign_at,
 }
+import ./phrases { Phrases }
+import ./units { ends_in_amount, is_rest_of_number, is_size_label, is_unit, makes_amount }
 
 // These tell sizes apart wherever they stand, as in 大码, 均码 and 加长.
 const size_chars = Set.of("大中小均长長短宽寬窄高厚薄深双雙".char_list())
@@ -44,13 +45,7 @@ const denial_words = Phrases.listed(
 
 // This is put where a number goes on after its unit, so that 1米4 isn't the same as 1米，4. Folded
 // text never has it.
-const link = '＿'
-
-// These count before a number, alone or together, as in .5, -5, >$20, 几十 and 第2.
-const sign_chars = Set.of(".-−+<>≤≥≦≧$¥€£负負几幾第".char_list())
-
-// These count between two numbers, as in 1/2 and 5斤×2, and are punctuation anywhere else.
-const joiner_chars = Set.of("。·–—~〜/\u{2044}:*×".char_list())
+const goes_on_mark = '＿'
 
 // Returns the numbers, units, sizes and qualifiers in folded text, in the order they were written.
 pub fn measures_in(text: [Char], shop_size_words: Phrases, fillers: Phrases) -> List<Char> {
@@ -88,14 +83,13 @@ pub fn measures_in(text: [Char], shop_size_words: Phrases, fillers: Phrases) -> 
       filler_end = max(filler_end, at + fillers.longest_prefix(rest))
     }
 
-    joins_amounts = may_be_unit and is_between_amounts(measures, text, at)
-    if c.is_digit() or at < size_word_end or joins_amounts or is_measure_at(text, at, may_be_unit) {
+    if c.is_digit() or at < size_word_end or is_measure_at(text, at, measures, may_be_unit) {
       is_parted =
         is_labeled and at >= max(size_word_end, qualifier_end) and makes_amount(measures, rest)
       if may_be_unit and is_rest_of_number(text, at) {
-        proof next_char_marked(measures, link, text, at, at == measure_end)
-        measures.push(link)
-      } else if at > measure_end and (is_parted or needs_gap(measures, text, at, joins_amounts)) {
+        proof next_char_marked(measures, goes_on_mark, text, at, at == measure_end)
+        measures.push(goes_on_mark)
+      } else if at > measure_end and (is_parted or needs_gap(measures, text, at, may_be_unit)) {
         measures.push(' ')
       }
 
@@ -133,46 +127,30 @@ pub fn measures_in(text: [Char], shop_size_words: Phrases, fillers: Phrases) -> 
   measures
 }
 
-pub fn without_links(measures: [Char]) -> List<Char> { measures.filter(c => c != link) }
+pub fn without_goes_on_marks(measures: [Char]) -> List<Char> {
+  measures.filter(c => c != goes_on_mark)
+}
 
-fn is_measure_at(text: [Char], at: Int, may_be_unit: Bool) -> Bool {
+fn is_measure_at(text: [Char], at: Int, found: [Char], may_be_unit: Bool) -> Bool {
   require 0 <= at < text.size
 
   c = text[at]
-  if is_alphabetic(c) or (is_numeral(c) and (c != '一' or may_be_in_number(text, at))) {
-    return true
-  }
-
+  if is_alphabetic(c) or is_numeral_at(text, at) { return true }
   if starts_with_everyday_word(text[at..]) { return false }
-  if is_numeral(c) or size_chars.has(c) or (at > 0 and is_one_in_doubt(text, at - 1)) {
-    return true
-  }
 
-  if may_be_unit and is_unit(c) { return true }
-  if is_sign_at(text, at) { return is_number_at(text, at) }
-  joiner_chars.has(c) and is_between_numerals(text, at)
+  // A word whose 一 is in doubt is kept whole, so 一米七一般 is merged with neither 一米七 nor
+  // 一米七一.
+  size_chars.has(c)
+    or (at > 0 and is_one_in_doubt(text, at - 1))
+    or (may_be_unit and is_unit(c))
+    or is_sign_at(text, at)
+    or is_joiner_at(text, at, found, may_be_unit)
 }
 
 // Whether the last character could name a size by itself. After 多 it only asks for one, as in
 // 多大码.
 fn ends_in_size_char(text: [Char]) -> Bool {
   text.last() is some(last) and size_chars.has(last) and text is not [.., '多', _]
-}
-
-// Whether a numeral here would be the rest of a number that has begun, as in 十一, 一米一 and 第一.
-fn may_be_in_number(text: [Char], at: Int) -> Bool {
-  require 0 <= at < text.size
-
-  (at > 0 and (is_numeral(text[at - 1]) or text[at - 1] == '第'))
-    or is_likely_rest_of_number(text, at)
-}
-
-// Whether this is a 一 that could either end a number or start an everyday word. The whole word is
-// then kept, so that 一米七一般 is merged with neither 一米七 nor 一米七一.
-fn is_one_in_doubt(text: [Char], at: Int) -> Bool {
-  require 0 <= at < text.size
-
-  text[at] == '一' and may_be_in_number(text, at) and starts_with_everyday_word(text[at..])
 }
 
 // Returns the size of the qualifier that starts here, or else 0. That's a color, a wearer word, a
@@ -195,89 +173,17 @@ fn bound_size(text: [Char]) -> Size {
   if size > 0 and is_number_at(text, size) { size } else { 0 }
 }
 
-// Whether a number starts here, with or without signs. No number has the same sign twice, so a row
-// of dashes is punctuation up to its last.
-fn is_number_at(text: [Char], start: Int) -> Bool {
-  require 0 <= start <= text.size
-
-  for at in start..text.size {
-    if not is_sign_at(text, at) {
-      return is_numeral(text[at])
-        and (not starts_with_everyday_word(text[at..]) or may_be_in_number(text, at))
-    }
-
-    if text[start..at].has(text[at]) { return false }
-  }
-
-  false
-}
-
-// An = is only a sign as the end of <= or >=, so 身高=160 is the same as 身高160. A dot can't be a
-// decimal point before 第, or after another dot. Folding has made each … into three.
-fn is_sign_at(text: [Char], at: Int) -> Bool {
-  require 0 <= at < text.size
-
-  if text[at..] is ['.', '第', ..] or text[..=at] is [.., '.', '.'] { return false }
-  sign_chars.has(text[at]) or (text[at] == '=' and at > 0 and text[at - 1] is '<' | '>')
-}
-
-// Whether one number, or one word in letters, has characters on both sides of this point.
-pub fn is_inside_number(text: [Char], at: Int) -> Bool {
-  require 0 <= at < text.size
-
-  if at == 0 { return false }
-  run_together(text[at - 1], text[at])
-    or (is_sign_at(text, at - 1) and is_number_at(text, at - 1))
-    or is_link_at(text, at - 1)
-    or is_link_at(text, at)
-}
-
-// Whether this character makes one number of the numerals around it, as in 1.5, 1/2 and 一米六.
-fn is_link_at(text: [Char], at: Int) -> Bool {
-  require 0 <= at < text.size
-
-  is_between_numerals(text, at)
-    and (text[at] is '.' | '+'
-      or is_dash(text[at])
-      or joiner_chars.has(text[at])
-      or is_likely_rest_of_number(text, at + 1))
-}
-
-fn is_between_numerals(text: [Char], at: Int) -> Bool {
-  0 < at < text.size - 1 and is_numeral(text[at - 1]) and is_numeral(text[at + 1])
-}
-
-// Whether this is a joiner or a dash with a number straight after it, and the end of another or of
-// its unit straight before it, as in 5斤×2, 39码-40 and 120(公斤)/2.
-fn is_between_amounts(measures: [Char], text: [Char], at: Int) -> Bool {
-  require 0 <= at < text.size
-
-  // A dash is read as the start of the second number.
-  start = if joiner_chars.has(text[at]) {
-    at + 1
-  } else if is_dash(text[at]) {
-    at
-  } else {
-    return false
-  }
-
-  before = text[..at].last() else return false
-  (is_wording(before) or is_unit(before) or before == ')')
-    and is_number_at(text, start)
-    and text.get(at + 1) != '第'
-    and ends_in_amount(measures)
-}
-
-fn is_dash(c: Char) -> Bool { c is '-' | '−' }
-
 // Whether a character would change the number before it, if the text between them were left out.
-fn needs_gap(measures: [Char], text: [Char], at: Int, joins_amounts: Bool) -> Bool {
+fn needs_gap(measures: [Char], text: [Char], at: Int, may_be_unit: Bool) -> Bool {
   require 0 <= at < text.size
 
   last = measures.last() else return false
-  if run_together(last, text[at]) { return true }
-  if joins_amounts or text[at] == '第' or not is_number_at(text, at) { return false }
+  c = text[at]
+  if run_together(last, c) { return true }
+  if c == '第' or not is_number_at(text, at) { return false }
+  if not is_dash(c) { return is_numeral(last) }
 
-  // 5度，-3度 is no range.
-  is_numeral(last) or (is_dash(text[at]) and ends_in_amount(measures))
+  // 39码-40 is a range, as 39-40 is, but 5度，-3度 is two numbers.
+  is_range = may_be_unit and follows_amount(text, at, measures)
+  not is_range and (is_numeral(last) or ends_in_amount(measures))
 }

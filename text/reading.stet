@@ -2,7 +2,7 @@
 
 import ./copies { copy_with_ending, single_copy }
 import ./cues { Cues }
-import ./measures { measures_in, without_links }
+import ./measures { measures_in, without_goes_on_marks }
 import ./pairs { Pairs }
 import ./phrases { Phrases }
 import ./synonyms { Synonyms }
@@ -26,8 +26,8 @@ pub fn Reading.measures(self, size_words: Phrases, fillers: Phrases) -> Measures
 
   // Only what was typed says where a number ends. If 米 is read as 钱, which is no unit, the 1 of
   // 100斤1米6 would seem to be the rest of 100斤.
-  reworded = @reworded else return Measures { typed, reworded: without_links(typed) }
-  Measures { typed, reworded: without_links(measures_in(reworded, size_words, fillers)) }
+  reworded = @reworded else return Measures { typed, reworded: without_goes_on_marks(typed) }
+  Measures { typed, reworded: without_goes_on_marks(measures_in(reworded, size_words, fillers)) }
 }
 
 pub fn Reading.pairs(self, fillers: Phrases) -> Pairs {
