@@ -9,12 +9,13 @@
 import ./everyday { has_everyday_one, starts_with_everyday_word }
 import ./folding { is_alphabetic, is_numeral, is_wording, run_together }
 import ./number_proofs {
-  is_in_number, keeps_numbers, next_char, next_char_marked, numbers_after_adding, numbers_in,
+  keeps_numbers, next_char, next_char_marked, numbers_after_adding, numbers_in,
 }
 import ./numbers {
   follows_amount, is_dash, is_joiner_at, is_number_at, is_numeral_at, is_one_in_doubt, is_sign_at,
 }
 import ./phrases { Phrases }
+import ./qualifiers { qualifier_size_at, respelled }
 import ./units { ends_in_amount, is_rest_of_number, is_size_label, is_unit, makes_amount }
 
 // These tell sizes apart wherever they stand, as in 大码, 均码 and 加长.
@@ -27,25 +28,38 @@ const size_words = Phrases.listed(
     + "褲長 裙長 腳長 直徑"
 )
 
-// These say who a size is for. They count wherever they stand, apart from the 女 of 美女.
-const wearer_words = Phrases.listed("男 女 童 成人")
-
-// These say which side of a number is meant. They only count straight before one, as in 不到120斤.
-const bound_words = Phrases.listed(
-  "不到 不足 不满 未满 超过 大于 小于 高于 低于 多于 少于 "
-    + "不滿 未滿 超過 大於 小於 高於 低於 多於 少於"
-)
-
-// These count straight before a bound word, since they turn it around, as in 不超过120斤. Those
-// such as 有没有 are listed whole, so that they aren't taken for the denial that they end with.
-const denial_words = Phrases.listed(
-  "不 没 没有 未 别 不能 不要 不会 不可 不可以 不得 有没有 能不能 会不会 可不可以 "
-    + "沒 沒有 別 不會 有沒有 會不會"
-)
-
 // This is put where a number goes on after its unit, so that 1米4 isn't the same as 1米，4. Folded
 // text never has it.
 const goes_on_mark = '＿'
+
+// What one character of a question is.
+type Role =
+  | measure     // It's part of a number, a unit, a size or a word in letters.
+  | qualifier   // It's part of a color, or of a word such as 男 or 不到.
+  | filler      // It's part of a filler that comes after a label.
+  | size_label  // It's 码.
+  | wording
+  | punctuation
+
+// What the last character was, leaving out punctuation. A label is 码 after a measure, or a letter.
+// It shows that a size is whole, so a filler after it changes nothing. After a bare number, a
+// filler is wording, and shows that there's no unit, as in 20的包.
+table Context   | may_be_unit: Bool | is_labeled: Bool {
+  after_wording | false             | false
+  after_measure | true              | false
+  after_label   | true              | true
+  in_filler     | false             | true  // The 个 of 这个 is no unit.
+}
+
+// What's known so far, on the way through a question. Words may overlap, so each end is the
+// furthest of those that have begun.
+type Scan {
+  context: Context = :after_wording,
+  size_word_end: Int = 0,
+  long_size_word_end: Int = 0,  // This leaves out a shop's words of one character.
+  qualifier_end: Int = 0,
+  filler_end: Int = 0,
+}
 
 // Returns the numbers, units, sizes and qualifiers in folded text, in the order they were written.
 pub fn measures_in(text: [Char], shop_size_words: Phrases, fillers: Phrases) -> List<Char> {
@@ -59,83 +73,87 @@ pub fn measures_in(text: [Char], shop_size_words: Phrases, fillers: Phrases) -> 
     numbers_in(result, :with_one) == numbers_in(text, :with_one)
   }
 
-  var measures = List<Char>(), size_word_end = 0, measure_end = 0, may_be_unit = false
-  var qualifier_end = 0, was_in_size_word = false
-
-  // 码 or a letter shows that a size is whole, so a filler after it changes nothing. After a bare
-  // number, a filler shows that there's no unit, as in 20的包.
-  var is_labeled = false, filler_end = 0
+  var found = List<Char>(), measure_end = 0, scan = Scan {}
   for at, c in text {
-    invariant measures.filter(Char.is_digit) == text[..at].filter(Char.is_digit)
+    invariant found.filter(Char.is_digit) == text[..at].filter(Char.is_digit)
     invariant measure_end <= at
-    invariant keeps_numbers(measures, text[..at], at == measure_end, :without_one)
+    invariant keeps_numbers(found, text[..at], at == measure_end, :without_one)
     invariant has_everyday_one(text)
-      or keeps_numbers(measures, text[..at], at == measure_end, :with_one)
+      or keeps_numbers(found, text[..at], at == measure_end, :with_one)
 
-    proof next_char(measures, text, at, at == measure_end, :without_one)
-    proof next_char(measures, text, at, at == measure_end, :with_one)
-    rest = text[at..]
-    is_in_size_word = at < size_word_end  // One that began earlier, as 加大 does for 大.
-    size_word = max(size_words.longest_prefix(rest), shop_size_words.longest_prefix(rest))
-    size_word_end = max(size_word_end, at + size_word)
-    qualifier_end = max(qualifier_end, at + qualifier_size_at(text, at))
-    if is_labeled {
-      filler_end = max(filler_end, at + fillers.longest_prefix(rest))
+    proof next_char(found, text, at, at == measure_end, :without_one)
+    proof next_char(found, text, at, at == measure_end, :with_one)
+    scan.note_words_at(text, at, shop_size_words, fillers)
+    role = scan.role_at(text, at, found)
+    match role {
+      :measure => {
+        if scan.context.may_be_unit and is_rest_of_number(text, at) {
+          proof next_char_marked(found, goes_on_mark, text, at, at == measure_end)
+          found.push(goes_on_mark)
+        } else if at > measure_end and scan.needs_gap_at(text, at, found) {
+          found.push(' ')
+        }
+
+        found.push(c)
+        measure_end = at + 1
+      }
+      :qualifier => {
+        proof numbers_after_adding(found, respelled(c, found))
+        found.push(respelled(c, found))
+      }
+      :size_label if scan.is_after_short_size(text, at) => {
+        proof numbers_after_adding(found, '码')
+        found.push('码')
+      }
+      :size_label | :filler | :wording | :punctuation => {}
     }
 
-    if c.is_digit() or at < size_word_end or is_measure_at(text, at, measures, may_be_unit) {
-      is_parted =
-        is_labeled and at >= max(size_word_end, qualifier_end) and makes_amount(measures, rest)
-      if may_be_unit and is_rest_of_number(text, at) {
-        proof next_char_marked(measures, goes_on_mark, text, at, at == measure_end)
-        measures.push(goes_on_mark)
-      } else if at > measure_end and (is_parted or needs_gap(measures, text, at, may_be_unit)) {
-        measures.push(' ')
-      }
-
-      measures.push(c)
-      measure_end = at + 1
-      may_be_unit = true
-      is_labeled = is_alphabetic(c) or is_size_label(c)
-    } else if at < qualifier_end {
-      prove not is_in_number('过', :with_one)
-        and not is_in_number(c, if has_everyday_one(text) { :without_one } else { :with_one })
-      kept = if c == '過' and measures.last() == '超' { '过' } else { c }  // 超過 is 超过.
-      proof numbers_after_adding(measures, kept)
-      measures.push(kept)
-      may_be_unit = false  // A qualifier has no unit, so 男款 is the same size as 男码.
-      is_labeled = false
-    } else if is_labeled and at < filler_end {
-      may_be_unit = at + 1 == filler_end  // The 个 of 这个 is no unit.
-    } else if is_size_label(c) {
-      is_labeled = may_be_unit
-
-      // One character could be part of any word, so it takes this to tell 大码 from 大衣.
-      if not was_in_size_word and ends_in_size_char(text[..at]) {
-        prove not is_in_number('码', :with_one)
-        proof numbers_after_adding(measures, '码')
-        measures.push('码')
-      }
-    } else if is_wording(c) {
-      may_be_unit = false  // A unit may follow punctuation or 码, as in 120(公斤) and 38码以上.
-      is_labeled = false
-    }
-
-    was_in_size_word = is_in_size_word
+    scan.context = scan.context_after(role, c, at)
   }
 
-  measures
+  found
 }
 
 pub fn without_goes_on_marks(measures: [Char]) -> List<Char> {
   measures.filter(c => c != goes_on_mark)
 }
 
+fn Scan.note_words_at(
+  edit self,
+  text: [Char],
+  at: Int,
+  shop_size_words: Phrases,
+  fillers: Phrases,
+) {
+  require 0 <= at < text.size
+
+  rest = text[at..]
+  size = max(size_words.longest_prefix(rest), shop_size_words.longest_prefix(rest))
+  @size_word_end = max(@size_word_end, at + size)
+  if size > 1 { @long_size_word_end = max(@long_size_word_end, at + size) }
+  @qualifier_end = max(@qualifier_end, at + qualifier_size_at(text, at))
+  if @context.is_labeled {
+    @filler_end = max(@filler_end, at + fillers.longest_prefix(rest))
+  }
+}
+
+// The first role that fits wins, so no filler can hide a measure or a qualifier.
+fn Scan.role_at(self, text: [Char], at: Int, found: [Char]) -> Role {
+  require 0 <= at < text.size
+
+  c = text[at]
+  if at < @size_word_end or is_measure_at(text, at, found, @context.may_be_unit) { return :measure }
+  if at < @qualifier_end { return :qualifier }
+  if @context.is_labeled and at < @filler_end { return :filler }
+  if is_size_label(c) { return :size_label }
+  if is_wording(c) { :wording } else { :punctuation }
+}
+
 fn is_measure_at(text: [Char], at: Int, found: [Char], may_be_unit: Bool) -> Bool {
   require 0 <= at < text.size
 
   c = text[at]
-  if is_alphabetic(c) or is_numeral_at(text, at) { return true }
+  if c.is_digit() or is_alphabetic(c) or is_numeral_at(text, at) { return true }
   if starts_with_everyday_word(text[at..]) { return false }
 
   // A word whose 一 is in doubt is kept whole, so 一米七一般 is merged with neither 一米七 nor
@@ -147,43 +165,59 @@ fn is_measure_at(text: [Char], at: Int, found: [Char], may_be_unit: Bool) -> Boo
     or is_joiner_at(text, at, found, may_be_unit)
 }
 
-// Whether the last character could name a size by itself. After 多 it only asks for one, as in
-// 多大码.
-fn ends_in_size_char(text: [Char]) -> Bool {
-  text.last() is some(last) and size_chars.has(last) and text is not [.., '多', _]
+// A unit may follow punctuation or 码, as in 120(公斤) and 38码以上.
+fn Scan.context_after(self, role: Role, c: Char, at: Int) -> Context {
+  match role {
+    :measure => if is_alphabetic(c) or is_size_label(c) { :after_label } else { :after_measure }
+    :qualifier => :after_wording  // It has no unit, so 男款 is the same size as 男码.
+    :filler => if @filler_end - 1 == at { :after_label } else { :in_filler }
+    :size_label => if @context.may_be_unit { :after_label } else { :after_wording }
+    :wording => :after_wording
+    :punctuation => @context
+  }
 }
 
-// Returns the size of the qualifier that starts here, or else 0. That's a color, a wearer word, a
-// bound word or the denial of one.
-fn qualifier_size_at(text: [Char], at: Int) -> Size {
+// Whether a size of one character ends here. That could be part of any word, so it takes a 码 to
+// tell 大码 from 大衣. 加大 needs none, and 多大 only asks for a size.
+fn Scan.is_after_short_size(self, text: [Char], at: Int) -> Bool {
   require 0 <= at < text.size
 
-  rest = text[at..]
-  if rest is [name, '色', ..] and name is not '颜' | '顏' { return 2 }  // 颜色 only means "color".
-  if at > 0 and text[at - 1] == '美' and text[at] == '女' { return 0 }  // This addresses the host.
-  if bound_size(rest) > 0 { return bound_size(rest) }
-  denial = denial_words.longest_prefix(rest)
-  if denial > 0 and bound_size(rest[denial..]) > 0 { return denial }
-  wearer_words.longest_prefix(rest)
+  before = text[..at]
+  before.last() is some(last)
+    and size_chars.has(last)
+    and @long_size_word_end < at
+    and before is not [.., '多', _]
 }
 
-// Returns the size of the bound word that the text starts with, or 0 if no number follows one.
-fn bound_size(text: [Char]) -> Size {
-  size = bound_words.longest_prefix(text)
-  if size > 0 and is_number_at(text, size) { size } else { 0 }
-}
-
-// Whether a character would change the number before it, if the text between them were left out.
-fn needs_gap(measures: [Char], text: [Char], at: Int, may_be_unit: Bool) -> Bool {
+// Whether a measure would change the number before it, if the text between them were left out.
+fn Scan.needs_gap_at(self, text: [Char], at: Int, found: [Char]) -> Bool {
   require 0 <= at < text.size
 
-  last = measures.last() else return false
-  c = text[at]
-  if run_together(last, c) { return true }
-  if c == '第' or not is_number_at(text, at) { return false }
-  if not is_dash(c) { return is_numeral(last) }
+  last = found.last() else return false
+  run_together(last, text[at])
+    or @is_unit_after_label(text, at, found)
+    or is_second_number(text, at, found, @context.may_be_unit)
+}
+
+// Whether only a label parts a number from what could be its unit. 6码的月底 mustn't be read as
+// 6月底.
+fn Scan.is_unit_after_label(self, text: [Char], at: Int, found: [Char]) -> Bool {
+  require 0 <= at < text.size
+
+  @context.is_labeled
+    and at >= max(@size_word_end, @qualifier_end)
+    and makes_amount(found, text[at..])
+}
+
+// Whether a number starts here whose signs would join it to the last one that was found.
+fn is_second_number(text: [Char], at: Int, found: [Char], may_be_unit: Bool) -> Bool {
+  require 0 <= at < text.size
+
+  last = found.last() else return false
+  if text[at] == '第' or not is_number_at(text, at) { return false }
+  if not is_dash(text[at]) { return is_numeral(last) }
 
   // 39码-40 is a range, as 39-40 is, but 5度，-3度 is two numbers.
-  is_range = may_be_unit and follows_amount(text, at, measures)
-  not is_range and (is_numeral(last) or ends_in_amount(measures))
+  is_range = may_be_unit and follows_amount(text, at, found)
+  not is_range and (is_numeral(last) or ends_in_amount(found))
 }
