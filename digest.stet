@@ -22,7 +22,7 @@ import ./text/folding
 import ./text/measures { measures_in, without_goes_on_marks }
 import ./text/pairs { Pairs }
 import ./text/phrases { Phrases }
-import ./text/reading { Measures, Reading }
+import ./text/reading { Measures, Reading, Vocabulary }
 import ./text/synonyms { Synonyms }
 
 pub data Settings {
@@ -145,10 +145,7 @@ Problem is Shown {
 export fn Problem.describe(self) -> Text { @message }
 
 pub type Digest {
-  cues: Cues,
-  fillers: Phrases,
-  size_words: Phrases,
-  synonyms: Synonyms,
+  vocabulary: Vocabulary,
   usual_lag: Duration,
   now: Duration = 0s,
   timeline: Timeline,
@@ -163,26 +160,21 @@ pub type Digest {
     was_written(@heard, group.first.viewer, group.first.text)
   }
   claim every _, group in @board.groups {
-    group.first.topic.measures
-        == measures_of(group.first.text, @cues, @size_words, @fillers, @synonyms)
-      and group.first.pairs == pairs_of(group.first.text, @cues, @fillers, @synonyms)
+    group.first.topic.measures == measures_of(group.first.text, @vocabulary)
+      and group.first.pairs == pairs_of(group.first.text, @vocabulary)
   }
 
   // Everyone in a count wrote a comment with the sizes and numbers of the one that's shown. The
   // wording that's kept for them is that comment's.
   claim every _, group in @board.groups {
     every viewer, own in group.viewers {
-      was_asked(
-        @heard, viewer, group.first.topic.measures, own, @cues, @size_words, @fillers, @synonyms,
-      )
+      was_asked(@heard, viewer, group.first.topic.measures, own, @vocabulary)
     }
   }
 
   claim every entry in @board.counted {
-    entry.question.topic.measures
-        == measures_of(entry.question.text, @cues, @size_words, @fillers, @synonyms)
-      and entry.question.pairs.sorted
-        == pairs_of(entry.question.text, @cues, @fillers, @synonyms).sorted
+    entry.question.topic.measures == measures_of(entry.question.text, @vocabulary)
+      and entry.question.pairs.sorted == pairs_of(entry.question.text, @vocabulary).sorted
   }
 
   // A viewer who sends the same text about the same product is never in two counts for it.
@@ -205,10 +197,7 @@ pub type Digest {
 
   // What each method leaves alone, including any method that's added later.
   claim every method {
-    identical(
-      (@cues, @fillers, @size_words, @synonyms),
-      old (@cues, @fillers, @size_words, @synonyms),
-    )
+    identical(@vocabulary, old @vocabulary)
       and @usual_lag == old @usual_lag
       and @board.rules == old @board.rules
   }
@@ -240,38 +229,31 @@ spec fn was_asked(
   viewer: Str,
   measures: Measures,
   pairs: Pairs,
-  cues: Cues,
-  size_words: Phrases,
-  fillers: Phrases,
-  synonyms: Synonyms,
+  vocabulary: Vocabulary,
 ) -> Bool {
   any comment in comments {
     comment.viewer == viewer
-      and measures_of(comment.text, cues, size_words, fillers, synonyms) == measures
-      and pairs_of(comment.text, cues, fillers, synonyms) == pairs
+      and measures_of(comment.text, vocabulary) == measures
+      and pairs_of(comment.text, vocabulary) == pairs
   }
 }
 
-fn measures_of(
-  text: Str,
-  cues: Cues,
-  size_words: Phrases,
-  fillers: Phrases,
-  synonyms: Synonyms,
-) -> Measures {
+fn measures_of(text: Str, vocabulary: Vocabulary) -> Measures {
+  spec typed = single_copy(folding.fold(text), vocabulary.cues)
+
   // So questions whose viewers typed different sizes never merge, whatever the synonyms are.
-  claim result.typed == measures_in(single_copy(folding.fold(text), cues), size_words, fillers)
-  claim if synonyms.is_empty() { result.reworded == without_goes_on_marks(result.typed) }
+  claim result.typed == measures_in(typed, vocabulary.size_words, vocabulary.fillers)
+  claim if vocabulary.synonyms.is_empty() { result.reworded == without_goes_on_marks(result.typed) }
 
-  Reading.of(folding.fold(text), cues, synonyms).measures(size_words, fillers)
+  Reading.of(folding.fold(text), vocabulary).measures(vocabulary)
 }
 
-fn pairs_of(text: Str, cues: Cues, fillers: Phrases, synonyms: Synonyms) -> Pairs {
-  claim if synonyms.is_empty() {
-    result == Pairs.of(single_copy(folding.fold(text), cues), fillers)
+fn pairs_of(text: Str, vocabulary: Vocabulary) -> Pairs {
+  claim if vocabulary.synonyms.is_empty() {
+    result == Pairs.of(single_copy(folding.fold(text), vocabulary.cues), vocabulary.fillers)
   }
 
-  Reading.of(folding.fold(text), cues, synonyms).pairs(fillers)
+  Reading.of(folding.fold(text), vocabulary).pairs(vocabulary)
 }
 
 // The point in the show that a comment's viewer had watched up to.
@@ -280,22 +262,12 @@ spec fn Digest.seen_at(self, comment: Comment) -> Duration {
 }
 
 // What a comment asks, if it's a question. Only claims use this.
-fn question_of(
-  comment: Comment,
-  product: Text?,
-  cues: Cues,
-  size_words: Phrases,
-  fillers: Phrases,
-  synonyms: Synonyms,
-) -> Question {
+fn question_of(comment: Comment, product: Text?, vocabulary: Vocabulary) -> Question {
   Question {
     viewer: comment.viewer,
     text: comment.text,
-    topic: Topic {
-      product,
-      measures: measures_of(comment.text, cues, size_words, fillers, synonyms),
-    },
-    pairs: pairs_of(comment.text, cues, fillers, synonyms),
+    topic: Topic { product, measures: measures_of(comment.text, vocabulary) },
+    pairs: pairs_of(comment.text, vocabulary),
   }
 }
 
@@ -321,11 +293,11 @@ export fn Digest.new(settings: Settings) -> Digest fails Problem {
       and result.board.rules.viewer_worth == settings.tuning.viewer_worth
       and result.board.rules.patience == settings.tuning.patience
       and result.board.rules.cooldown == settings.tuning.cooldown
-      and identical(Phrases.of(settings.question_cues), some(result.cues.questions))
-      and identical(Phrases.of(settings.cheer_cues), some(result.cues.cheers))
-      and identical(Phrases.of(settings.fillers), some(result.fillers))
-      and identical(Phrases.of(settings.size_words), some(result.size_words))
-      and result.synonyms.is_empty() == settings.synonyms.is_empty()
+      and identical(Phrases.of(settings.question_cues), some(result.vocabulary.cues.questions))
+      and identical(Phrases.of(settings.cheer_cues), some(result.vocabulary.cues.cheers))
+      and identical(Phrases.of(settings.fillers), some(result.vocabulary.fillers))
+      and identical(Phrases.of(settings.size_words), some(result.vocabulary.size_words))
+      and result.vocabulary.synonyms.is_empty() == settings.synonyms.is_empty()
   }
 
   Tuning { min_likeness, lag, viewer_worth, patience, cooldown } = settings.tuning
@@ -334,6 +306,17 @@ export fn Digest.new(settings: Settings) -> Digest fails Problem {
   percent = Percent.of(min_likeness) else fail :bad_likeness
 
   Digest {
+    vocabulary: vocabulary_of(settings),
+    usual_lag: lag,
+    timeline: Timeline.new(),
+    board: Board.new(Rules { min_likeness: percent, viewer_worth, patience, cooldown }),
+    answers: Answers.new(percent),
+    pacer: Pacer.new(pace_of(settings.per_minute)),
+  }
+}
+
+fn vocabulary_of(settings: Settings) -> Vocabulary {
+  Vocabulary {
     cues: Cues {
       questions: phrases_of(settings.question_cues),
       cheers: phrases_of(settings.cheer_cues),
@@ -341,11 +324,6 @@ export fn Digest.new(settings: Settings) -> Digest fails Problem {
     fillers: phrases_of(settings.fillers),
     size_words: phrases_of(settings.size_words),
     synonyms: synonyms_of(settings.synonyms),
-    usual_lag: lag,
-    timeline: Timeline.new(),
-    board: Board.new(Rules { min_likeness: percent, viewer_worth, patience, cooldown }),
-    answers: Answers.new(percent),
-    pacer: Pacer.new(pace_of(settings.per_minute)),
   }
 }
 
@@ -384,11 +362,10 @@ export fn Digest.add_comment(edit self, comment: Comment) -> Outcome fails Probl
   claim if fails { identical(self, old self) } else { @heard == old @heard + [comment] }
 
   spec was = old @board
-  spec kind = (old @cues).kind_of(folding.fold(comment.text))
+  spec kind = (old @vocabulary).cues.kind_of(folding.fold(comment.text))
   spec seen = (old self).seen_at(comment)
   spec on_show = (old @timeline).product_at(seen)
-  spec asked =
-    question_of(comment, on_show, old @cues, old @size_words, old @fillers, old @synonyms)
+  spec asked = question_of(comment, on_show, old @vocabulary)
 
   spec known = old @answers
   spec has_answer = kind == :question and known.covers(asked.topic, asked.pairs)
@@ -464,8 +441,7 @@ export fn Digest.add_comment(edit self, comment: Comment) -> Outcome fails Probl
   // viewer could see.
   claim every id, group in @board.groups {
     if not identical((old @board.groups).get(id), some(group)) {
-      measures_of(group.first.text, @cues, @size_words, @fillers, @synonyms)
-          == measures_of(comment.text, @cues, @size_words, @fillers, @synonyms)
+      measures_of(group.first.text, @vocabulary) == measures_of(comment.text, @vocabulary)
         and group.first.topic.product
           == @timeline.product_at(max(@now - (comment.lag else @usual_lag), 0s))
     }
@@ -489,7 +465,7 @@ export fn Digest.add_comment(edit self, comment: Comment) -> Outcome fails Probl
   @heard = proof_only(@heard + [comment])
 
   folded = folding.fold(comment.text)
-  match @cues.kind_of(folded) {
+  match @vocabulary.cues.kind_of(folded) {
     :cheer => return :cheer
     :chatter => return :chatter
     :question => {}
@@ -498,13 +474,10 @@ export fn Digest.add_comment(edit self, comment: Comment) -> Outcome fails Probl
   // A digest may be started in the middle of a show, so its first product stands for what came
   // before.
   seen_at = max(@now - lag, 0s)
-  reading = Reading.of(folded, @cues, @synonyms)
-  topic = Topic {
-    product: @timeline.product_at(seen_at),
-    measures: reading.measures(@size_words, @fillers),
-  }
+  reading = Reading.of(folded, @vocabulary)
+  topic = Topic { product: @timeline.product_at(seen_at), measures: reading.measures(@vocabulary) }
 
-  pairs = reading.pairs(@fillers)
+  pairs = reading.pairs(@vocabulary)
   question = Question { viewer: comment.viewer, text: comment.text, topic, pairs }
   if @answers.best_for(question.topic, question.pairs) is some(id) {
     if not @answers.give_to(id, comment.viewer) { return :repeated }
@@ -512,20 +485,15 @@ export fn Digest.add_comment(edit self, comment: Comment) -> Outcome fails Probl
   }
 
   prove identical(question, asked)
-  prove was_asked(
-    @heard, comment.viewer, asked.topic.measures, asked.pairs, @cues, @size_words, @fillers,
-    @synonyms,
-  ) by {
+  prove was_asked(@heard, comment.viewer, asked.topic.measures, asked.pairs, @vocabulary) by {
     prove @heard[@heard.size - 1] == comment
-    prove measures_of(comment.text, @cues, @size_words, @fillers, @synonyms) == asked.topic.measures
-    prove pairs_of(comment.text, @cues, @fillers, @synonyms) == asked.pairs
+    prove measures_of(comment.text, @vocabulary) == asked.topic.measures
+    prove pairs_of(comment.text, @vocabulary) == asked.pairs
   }
 
   prove every _, group in @board.groups {
     every viewer, own in group.viewers {
-      was_asked(
-        @heard, viewer, group.first.topic.measures, own, @cues, @size_words, @fillers, @synonyms,
-      )
+      was_asked(@heard, viewer, group.first.topic.measures, own, @vocabulary)
     }
   }
 
@@ -541,14 +509,16 @@ export fn Digest.add_comment(edit self, comment: Comment) -> Outcome fails Probl
 export fn Digest.give_answer(edit self, answer: Answer) -> Given fails Problem {
   claim fails
     == (answer.wordings.is_empty()
-      or (any text in answer.wordings { (old @cues).kind_of(folding.fold(text)) != :question })
+      or (any text in answer.wordings {
+        (old @vocabulary).cues.kind_of(folding.fold(text)) != :question
+      })
       or folding.fold(answer.text).is_empty())
   claim if fails { identical(self, old self) }
 
   spec was = old @board
   spec known = old @answers
   spec percent = known.wordings.min_likeness
-  spec asked = wordings_of(answer, old @cues, old @size_words, old @fillers, old @synonyms)
+  spec asked = wordings_of(answer, old @vocabulary)
 
   // It's in force under a new id, and no other answer changes.
   claim if succeeds {
@@ -578,13 +548,13 @@ export fn Digest.give_answer(edit self, answer: Answer) -> Given fails Problem {
   }
 
   if answer.wordings.is_empty() { fail :no_wordings }
-  if answer.wordings.any(text => @cues.kind_of(folding.fold(text)) != :question) {
+  if answer.wordings.any(text => @vocabulary.cues.kind_of(folding.fold(text)) != :question) {
     fail :not_a_question
   }
 
   if folding.fold(answer.text).is_empty() { fail :blank_answer }
 
-  wordings = wordings_of(answer, @cues, @size_words, @fillers, @synonyms)
+  wordings = wordings_of(answer, @vocabulary)
   min_likeness = @answers.wordings.min_likeness
   given_to = waiting_viewers(wordings, @board.groups, min_likeness)
   @board.drop_where(group => closes(wordings, group, min_likeness))
@@ -598,27 +568,18 @@ export fn Digest.give_answer(edit self, answer: Answer) -> Given fails Problem {
   Given { id, viewers: given_to.keys() }
 }
 
-fn wordings_of(
-  answer: Answer,
-  cues: Cues,
-  size_words: Phrases,
-  fillers: Phrases,
-  synonyms: Synonyms,
-) -> List<Wording> {
+fn wordings_of(answer: Answer, vocabulary: Vocabulary) -> List<Wording> {
   // Each is read as a comment would be.
   claim result.size == answer.wordings.size
   claim every at, text in answer.wordings {
     result[at].topic.product == answer.product
-      and result[at].topic.measures == measures_of(text, cues, size_words, fillers, synonyms)
-      and result[at].pairs == pairs_of(text, cues, fillers, synonyms)
+      and result[at].topic.measures == measures_of(text, vocabulary)
+      and result[at].pairs == pairs_of(text, vocabulary)
   }
 
   answer.wordings.map(text => Wording {
-    topic: Topic {
-      product: answer.product,
-      measures: measures_of(text, cues, size_words, fillers, synonyms),
-    },
-    pairs: pairs_of(text, cues, fillers, synonyms),
+    topic: Topic { product: answer.product, measures: measures_of(text, vocabulary) },
+    pairs: pairs_of(text, vocabulary),
   })
 }
 
@@ -645,11 +606,8 @@ export fn Digest.tick(edit self, now: Duration) -> Release? fails Problem {
   // The host is never shown a question that matches an answer in force.
   claim if succeeds and result is some(release) {
     not @answers.covers(
-      Topic {
-        product: release.product,
-        measures: measures_of(release.text, @cues, @size_words, @fillers, @synonyms),
-      },
-      pairs_of(release.text, @cues, @fillers, @synonyms),
+      Topic { product: release.product, measures: measures_of(release.text, @vocabulary) },
+      pairs_of(release.text, @vocabulary),
     )
   }
 
