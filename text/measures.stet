@@ -9,7 +9,7 @@
 import ./everyday { has_everyday_one, starts_with_everyday_word }
 import ./folding { is_alphabetic, is_numeral, is_wording, run_together }
 import ./number_proofs {
-  keeps_numbers, next_char, next_char_marked, numbers_after_adding, numbers_in,
+  is_in_number, keeps_numbers, next_char, next_char_marked, numbers_after_adding, numbers_in,
 }
 import ./numbers {
   follows_amount, is_dash, is_joiner_at, is_number_at, is_numeral_at, is_one_in_doubt, is_sign_at,
@@ -98,10 +98,12 @@ pub fn measures_in(text: [Char], shop_size_words: Phrases, fillers: Phrases) -> 
         measure_end = at + 1
       }
       :qualifier => {
+        prove not is_in_number('过', :with_one)
         proof numbers_after_adding(found, respelled(c, found))
         found.push(respelled(c, found))
       }
       :size_label if scan.is_after_short_size(text, at) => {
+        prove not is_in_number('码', :with_one)
         proof numbers_after_adding(found, '码')
         found.push('码')
       }
@@ -141,6 +143,10 @@ fn Scan.note_words_at(
 fn Scan.role_at(self, text: [Char], at: Int, found: [Char]) -> Role {
   require 0 <= at < text.size
 
+  // Every numeral and letter is a measure, apart from the 一 of an everyday word.
+  claim if is_in_number(text[at], :without_one) or text[at].is_digit() { result == :measure }
+  claim if is_in_number(text[at], :with_one) and not has_everyday_one(text) { result == :measure }
+
   c = text[at]
   if at < @size_word_end or is_measure_at(text, at, found, @context.may_be_unit) { return :measure }
   if at < @qualifier_end { return :qualifier }
@@ -166,11 +172,11 @@ fn is_measure_at(text: [Char], at: Int, found: [Char], may_be_unit: Bool) -> Boo
 }
 
 // A unit may follow punctuation or 码, as in 120(公斤) and 38码以上.
-fn Scan.context_after(self, role: Role, c: Char, at: Int) -> Context {
+fn Scan.context_after(self, role: Role, c: Char, at: Size) -> Context {
   match role {
     :measure => if is_alphabetic(c) or is_size_label(c) { :after_label } else { :after_measure }
     :qualifier => :after_wording  // It has no unit, so 男款 is the same size as 男码.
-    :filler => if @filler_end - 1 == at { :after_label } else { :in_filler }
+    :filler => if at + 1 == @filler_end { :after_label } else { :in_filler }
     :size_label => if @context.may_be_unit { :after_label } else { :after_wording }
     :wording => :after_wording
     :punctuation => @context
