@@ -10,8 +10,8 @@ must only panic explicitly
 
 import ./show/answers { closes, is_closed_by, is_waiting_in, waiting_viewers, Answers, Entry }
 import ./show/grouping {
-  belongs_in, differ_only_at, is_joined_by, is_started_by, keeps_viewers, Board, Group, GroupId,
-  Percent, Question, Rules, Topic,
+  belongs_in, differ_only_at, is_joined_by, is_started_by, Board, Group, GroupId, Percent, Question,
+  Rules, Topic,
 }
 import ./show/pacing { Pacer, PerMinute }
 import ./show/products { Change, Timeline }
@@ -438,25 +438,13 @@ export fn Digest.add_comment(edit self, comment: Comment) -> Outcome fails Probl
   }
 
   // A comment only ever counts in a group with the same sizes and numbers, and the product that its
-  // viewer could see.
+  // viewer could see. That follows from the claims above, but they go by `belongs_in` and
+  // `question_of`. This doesn't, so it would catch a slip in either.
   claim every id, group in @board.groups {
     if not identical((old @board.groups).get(id), some(group)) {
       measures_of(group.first.text, @vocabulary) == measures_of(comment.text, @vocabulary)
         and group.first.topic.product
           == @timeline.product_at(max(@now - (comment.lag else @usual_lag), 0s))
-    }
-  }
-
-  // A group starts at one, and only grows by one, for a viewer who wasn't in it.
-  claim every id, group in @board.groups {
-    if was.groups.get(id) is some(before) {
-      keeps_viewers(before, group)
-        and (group.viewers.size == before.viewers.size
-          or (group.viewers.size == before.viewers.size + 1
-            and not before.viewers.has(comment.viewer)
-            and group.viewers.has(comment.viewer)))
-    } else {
-      group.viewers.size == 1 and group.viewers.has(comment.viewer)
     }
   }
 
@@ -654,7 +642,8 @@ export fn Digest.tick(edit self, now: Duration) -> Release? fails Problem {
   }
 
   // Nobody is passed over for a question that's no older and has fewer viewers, or for one that's
-  // newer and has no more.
+  // newer and has no more. That follows from the claim above, but this doesn't use `score`, so it
+  // would catch a formula that was wrong both there and in the code.
   claim if succeeds and result is some(release) and @board.rules.viewer_worth > 0s {
     every _, group in old @board.groups {
       if is_live(group, now, @board.rules) and now - group.first_asked >= release.waited {

@@ -198,7 +198,7 @@ pub spec fn is_joined_by(was: Group, group: Group, question: Question, now: Dura
 }
 
 // Whether everyone who was counted in a group still is, with the same wording.
-pub spec fn keeps_viewers(was: Group, group: Group) -> Bool {
+spec fn keeps_viewers(was: Group, group: Group) -> Bool {
   every viewer, pairs in was.viewers { identical(group.viewers.get(viewer), some(pairs)) }
 }
 
