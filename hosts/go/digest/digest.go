@@ -144,29 +144,26 @@ func New(settings Settings) (*Digest, error) {
 		heap:   (*C.digest_Heap)(C.calloc(1, C.sizeof_digest_Heap)),
 		handle: (*C.digest_Digest)(C.calloc(1, C.sizeof_digest_Digest)),
 	}
-	var result C.digest_DigestOrProblem
-	err := d.call(func() C.digest_TryStatus { return C.digest_try_Digest_new(d.heap, &input, &result) })
+	err := request(d, func() result {
+		var out C.digest_DigestOrProblem
+		status := C.digest_try_Digest_new(d.heap, &input, &out)
+		return result{status, out.kind == C.digest_DigestOrProblem_failed, out.anon0[:]}
+	}, func(handle *C.digest_Digest) C.digest_TryStatus {
+		*d.handle = *handle
+		return C.digest_RETURNED
+	})
 	if err != nil {
+		d.Close()
 		return nil, err
 	}
-	if result.kind == C.digest_DigestOrProblem_failed {
-		d.Close()
-		return nil, Problem(result.anon0[0])
-	}
-	*d.handle = *(*C.digest_Digest)(unsafe.Pointer(&result.anon0))
 	return d, nil
 }
 
 // SetPace changes the host's pace. The wait for the next question counts from the last one.
 func (d *Digest) SetPace(perMinute int) error {
-	var result C.digest_NothingOrProblem
-	err := d.call(func() C.digest_TryStatus {
-		return C.digest_try_Digest_set_pace(d.heap, d.handle, C.int64_t(perMinute), &result)
+	return d.command(func(out *C.digest_NothingOrProblem) C.digest_TryStatus {
+		return C.digest_try_Digest_set_pace(d.heap, d.handle, C.int64_t(perMinute), out)
 	})
-	if err == nil && result.kind == C.digest_NothingOrProblem_failed {
-		return Problem(result.anon0[0])
-	}
-	return err
 }
 
 // ShowProduct says that this product is now on show, or with "" that none is.
@@ -202,32 +199,24 @@ func (d *Digest) AddCommentWithReply(comment Comment) (Outcome, *Reply, error) {
 		input.lag = C.digest_DurationOrNone{is_some: true, value: cDuration(*comment.Lag)}
 	}
 
-	outcome := Chatter
+	var outcome Outcome
 	var reply *Reply
-	var problem error
-	err := d.call(func() C.digest_TryStatus {
-		var result C.digest_OutcomeOrProblem
-		status := C.digest_try_Digest_add_comment(d.heap, d.handle, &input, &result)
-		if status != C.digest_RETURNED {
-			return status
-		}
-		if result.kind == C.digest_OutcomeOrProblem_failed {
-			problem = Problem(result.anon0[0])
-			return status
-		}
-
-		found := (*C.digest_Outcome)(unsafe.Pointer(&result.anon0))
+	err := request(d, func() result {
+		var out C.digest_OutcomeOrProblem
+		status := C.digest_try_Digest_add_comment(d.heap, d.handle, &input, &out)
+		return result{status, out.kind == C.digest_OutcomeOrProblem_failed, out.anon0[:]}
+	}, func(found *C.digest_Outcome) C.digest_TryStatus {
 		if outcome = Outcome(found.kind); outcome != Answered {
-			return status
+			return C.digest_RETURNED // No other outcome has anything to free.
 		}
-		answered := (*C.digest_Reply)(unsafe.Pointer(&found.anon0))
+		answered := member[C.digest_Reply](found.anon0[:])
 		reply = &Reply{ID: AnswerID(answered.id), Text: goString(answered.text)}
 		return C.digest_try_drop_Outcome(d.heap, found)
 	})
 	if err != nil {
 		return Chatter, nil, err
 	}
-	return outcome, reply, problem
+	return outcome, reply, nil
 }
 
 // GiveAnswer puts an answer in force at once, and closes each waiting group whose first comment
@@ -244,19 +233,11 @@ func (d *Digest) GiveAnswer(answer Answer) (id AnswerID, viewers []string, err e
 		return 0, nil, loan.err
 	}
 
-	var problem error
-	err = d.call(func() C.digest_TryStatus {
-		var result C.digest_GivenOrProblem
-		status := C.digest_try_Digest_give_answer(d.heap, d.handle, &input, &result)
-		if status != C.digest_RETURNED {
-			return status
-		}
-		if result.kind == C.digest_GivenOrProblem_failed {
-			problem = Problem(result.anon0[0])
-			return status
-		}
-
-		given := (*C.digest_Given)(unsafe.Pointer(&result.anon0))
+	err = request(d, func() result {
+		var out C.digest_GivenOrProblem
+		status := C.digest_try_Digest_give_answer(d.heap, d.handle, &input, &out)
+		return result{status, out.kind == C.digest_GivenOrProblem_failed, out.anon0[:]}
+	}, func(given *C.digest_Given) C.digest_TryStatus {
 		id = AnswerID(given.id)
 		for _, viewer := range unsafe.Slice(given.viewers.data, given.viewers.size) {
 			viewers = append(viewers, goString(viewer))
@@ -266,39 +247,25 @@ func (d *Digest) GiveAnswer(answer Answer) (id AnswerID, viewers []string, err e
 	if err != nil {
 		return 0, nil, err
 	}
-	return id, viewers, problem
+	return id, viewers, nil
 }
 
 // WithdrawAnswer takes an answer out of force, so that it matches nothing.
 func (d *Digest) WithdrawAnswer(id AnswerID) error {
-	var result C.digest_NothingOrProblem
-	err := d.call(func() C.digest_TryStatus {
-		return C.digest_try_Digest_withdraw_answer(d.heap, d.handle, C.int64_t(id), &result)
+	return d.command(func(out *C.digest_NothingOrProblem) C.digest_TryStatus {
+		return C.digest_try_Digest_withdraw_answer(d.heap, d.handle, C.int64_t(id), out)
 	})
-	if err == nil && result.kind == C.digest_NothingOrProblem_failed {
-		return Problem(result.anon0[0])
-	}
-	return err
 }
 
 // Tick moves the clock to now, which is the time since New, as time.Since gives it. It returns the
 // next question for the host, or nil if none is waiting or the pace doesn't allow one yet.
 func (d *Digest) Tick(now time.Duration) (*Release, error) {
 	var release *Release
-	var problem error
-	err := d.call(func() C.digest_TryStatus {
-		var result C.digest_ReleaseOrNoneOrProblem
-		status := C.digest_try_Digest_tick(d.heap, d.handle, cDuration(now), &result)
-		if status != C.digest_RETURNED {
-			return status
-		}
-		if result.kind == C.digest_ReleaseOrNoneOrProblem_failed {
-			problem = Problem(result.anon0[0])
-			return status
-		}
-
-		// The result is in the Digest's heap, so it's copied and freed before the lock is let go.
-		found := (*C.digest_ReleaseOrNone)(unsafe.Pointer(&result.anon0))
+	err := request(d, func() result {
+		var out C.digest_ReleaseOrNoneOrProblem
+		status := C.digest_try_Digest_tick(d.heap, d.handle, cDuration(now), &out)
+		return result{status, out.kind == C.digest_ReleaseOrNoneOrProblem_failed, out.anon0[:]}
+	}, func(found *C.digest_ReleaseOrNone) C.digest_TryStatus {
 		if found.is_some {
 			release = goRelease(&found.value)
 		}
@@ -307,7 +274,7 @@ func (d *Digest) Tick(now time.Duration) (*Release, error) {
 	if err != nil {
 		return nil, err
 	}
-	return release, problem
+	return release, nil
 }
 
 // Close frees the Digest's memory. Later calls return ErrClosed, and closing again does nothing.
@@ -344,6 +311,50 @@ func (d *Digest) call(use func() C.digest_TryStatus) error {
 		return err
 	}
 	return nil
+}
+
+// A result is what comes back from an export that can fail. The header has a struct for each, such as
+// GivenOrProblem, with a kind and a union of the value and the Problem. Go has no unions, so cgo gives
+// that one as an array of bytes, which it names anon0.
+type result struct {
+	status C.digest_TryStatus // The other fields mean nothing unless this is RETURNED.
+	failed bool
+	union  []byte
+}
+
+// member reads one of the header's unions as a T. That's safe once the kind beside the union has
+// shown that it holds a T, since C starts each member at the union's first byte, and makes room for
+// the largest. Any pointers in it lead to the library's heap, so Go's collector needn't see them.
+func member[T any](union []byte) *T { return (*T)(unsafe.Pointer(&union[0])) }
+
+// request calls an export that returns a T or fails with a Problem. What a T points to is in the
+// Digest's heap, so take has to copy and free that, and runs before the lock is let go.
+func request[T any](d *Digest, export func() result, take func(*T) C.digest_TryStatus) error {
+	var problem error
+	err := d.call(func() C.digest_TryStatus {
+		got := export()
+		if got.status != C.digest_RETURNED {
+			return got.status
+		}
+		if got.failed {
+			problem = Problem(*member[C.digest_Problem](got.union))
+			return got.status
+		}
+		return take(member[T](got.union))
+	})
+	if err != nil {
+		return err
+	}
+	return problem
+}
+
+// command calls an export that returns nothing or fails with a Problem.
+func (d *Digest) command(export func(*C.digest_NothingOrProblem) C.digest_TryStatus) error {
+	return request(d, func() result {
+		var out C.digest_NothingOrProblem
+		status := export(&out)
+		return result{status, out.kind == C.digest_NothingOrProblem_failed, out.anon0[:]}
+	}, func(*struct{}) C.digest_TryStatus { return C.digest_RETURNED })
 }
 
 // Go's cache doesn't look at an archive in LDFLAGS. Embedding it makes each new build count.
