@@ -7,7 +7,7 @@ import /text/reading { Measures }
 
 pub type Percent = Int where 1 <= it <= 100
 
-// digest.Settings says what each of these means.
+// digest.Tuning says what each of these means.
 pub data Rules {
   min_likeness: Percent,
   viewer_worth: Duration,
@@ -82,6 +82,8 @@ pub spec fn is_repeat(question: Question, earlier: Question, rules: Rules) -> Bo
 
 pub fn Board.new(rules: Rules) -> Board { Board { rules } }
 
+// This leaves out the reworded measures, since they nearly always follow from the typed ones. A
+// hash only narrows a search, and the topics that it finds are then compared whole.
 pub fn Topic.hash(self) -> u64 {
   var hash = fnv.hash_64(@product else "")
   for c in @measures.typed { hash = fnv.hash_64(u32(Int(c)).le_bytes(), hash) }
