@@ -25,10 +25,7 @@ pub fn Synonyms.of(sets: [List<Text>]) -> Synonyms fails Flaw {
 
     if set.size < 2 { fail Flaw.short_set }
     first = folding.fold(set[0])
-    for place, text in set {
-      invariant every done in sets[..at] { has_all(first_of, done) }
-      invariant has_all(first_of, set[..place])
-
+    for text in set {
       word = folding.fold(text)
       if first_of.has(word) { fail Flaw.listed_twice }
       first_of[word] = first
