@@ -1,7 +1,7 @@
 #!/usr/bin/env python3
 """Replays long shows of 10,000 comments a minute, and prints the time and memory for README.md.
 
-Run it from the package's folder. It fails if a replay takes a minute, or drops below the pace.
+Run it from the package's folder. It fails if a replay takes too long, or drops below the pace.
 """
 
 import os
@@ -40,6 +40,20 @@ def comment_with_synonyms():
     return ordinary_comment().replace("什么", "啥").replace("吗", "么").replace("多少钱", "怎么卖")
 
 
+EVERYDAY_WORDS = [
+    "主播 请问 宝宝 姐 老板 想问下 亲 刚才那个 家人们 你好".split(),
+    "外套 裤子 裙子 毛衣 围巾 帽子 面料 里衬 拉链 领子 袖子 口袋 腰带 赠品 鞋子 衬衫 卫衣 马甲".split(),
+    "夏天 冬天 今天 明天 过年 上班 孕妇 妈妈 学生 新疆 现在 平时".split(),
+    "多少钱 怎么卖 包邮吗 啥时候发货 会起球吗 会掉色吗 能机洗吗 有货吗 能退吗 怎么洗 什么材质 显瘦吗".split(),
+    "急 谢谢 快说 在线等 啊 呀".split(),
+]
+
+
+def everyday_words():
+    """Many different questions with much in common, so that each is compared with many others."""
+    return "".join(map(rng.choice, EVERYDAY_WORDS)) if rng.random() < 0.6 else "666"
+
+
 def no_answers():
     return []
 
@@ -62,7 +76,7 @@ def answers_for_regions():
     return [f"[] {han(2)}{stem}" for stem in ["包邮吗", "什么时候发货"] for _ in range(1000)]
 
 
-def replay(program, minutes, write, answers=no_answers):
+def replay(program, minutes, write, answers=no_answers, max_seconds=60):
     with tempfile.TemporaryFile("w+", encoding="utf-8") as log:
         for answer in answers():
             print(0, "answer", answer, "=> 请看详情页", file=log)
@@ -81,7 +95,7 @@ def replay(program, minutes, write, answers=no_answers):
 
     name = f"{write.__name__}, {answers.__name__}"
     print(f"{name}, {minutes} minutes: {seconds:.0f} s, {usage.ru_maxrss // 1024} MB")
-    assert status == 0 and shown >= 6 * minutes and seconds < 60
+    assert status == 0 and shown >= 6 * minutes and seconds < max_seconds
 
 
 with tempfile.TemporaryDirectory() as folder:
@@ -93,3 +107,4 @@ with tempfile.TemporaryDirectory() as folder:
     replay(program, 240, ordinary_comment, ordinary_answers)
     replay(program, 240, ordinary_comment, answers_for_regions)
     replay(program, 240, comment_with_synonyms, ordinary_answers)
+    replay(program, 240, everyday_words, max_seconds=300)  # README.md gives this as a limit.
