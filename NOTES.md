@@ -61,8 +61,7 @@ These are the ones that neither SPEC.md nor README.md gives.
 - 男, 女, 童, 成人 and colors take no unit of their own, so 男款, 男码 and 男士 are the same size, and
   黑色款 is 黑色.
 - Any character before 色 is a color, even punctuation. So 有色差吗 is apart from 会不会色差, and
-  主播，色差大吗 from 色差大吗. But 红颜色 merges with 黑颜色, unless the shop lists them.
-- 女 never counts straight after 美, even in 欧美女装, unless the shop lists a word such as 女装.
+  主播，色差大吗 from 色差大吗.
 - 码 doesn't part a number from a word for a side or a range, as in 39码以上 and 39码到41, nor from
   包退 or 包换. It doesn't count after 多 and a size, even in 很多大码.
 - Only a filler that was typed as it's listed is passed over after 码 or letters, and not its synonyms.
@@ -80,6 +79,3 @@ These are the ones that neither SPEC.md nor README.md gives.
   the number.
 - A number inside a cheer or a filler still counts as one, so 666多少钱 isn't merged with 多少钱.
 - The digits inside a squared character don't join those beside it, so 2㏠ isn't 21日.
-- Unlisted words around a number are the shop's to list. Until it does, 5美元 merges with 5欧元, 胸90
-  with 腰90, and 120斤不到 or 超过了120斤 with 120斤. An everyday word can also hide a size, so 大家庭装
-  merges with 家庭装, and 周一下单 with 周日下单.

@@ -1,4 +1,5 @@
-// Finds the sizes, numbers and colors in a question. Questions only merge if these are the same.
+// Finds the sizes, numbers and colors in a question, which are called its measures. Questions only
+// merge if these are the same.
 //
 // Finding too much only splits a count, while finding too little could merge a question about one
 // size into another. So whatever is in doubt is kept, including every word that's spelled in
